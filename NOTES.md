@@ -1,0 +1,16 @@
+# Notes
+
+## Open questions
+- **SPEC.md asks for any element type, and Stet allows nearly any.** Versions share their elements,
+  and the language can't share a value that borrows (a `Str`), that has a cleanup (an open file) or
+  that must be finished. The compiler refuses a queue of those, so queue a `Text` or an id instead.
+  Nothing else is asked: an element needn't be copyable, comparable or printable.
+
+## Rules that must always hold
+1. Elements come out in the order they went in, and none is lost or comes out twice.
+2. Nothing that I do to one version changes another.
+3. No push, pop or peek does more than a fixed amount of work, however long the queue is and however
+   often I go back to the same version. Freeing memory isn't counted.
+4. A fold visits the elements in the order that popping would, even in mid-rotation, and takes
+   linear time.
+5. No queue makes a call panic, whether it's empty or has millions of elements.
