@@ -1,0 +1,32 @@
+// A linked stack whose copies share their cells. Copying one takes constant time, and changing a
+// copy leaves the original as it was.
+
+// The item has a Frozen of its own, so that a cell can be copied even when a T can't be, and
+// however large the T is.
+type Cell<T: Owned> { item: Frozen<T>, below: Stack<T> }
+
+pub type Stack<T: Owned> { top: Frozen<Cell<T>>? }
+
+pub fn Stack.new() -> Stack<T> { Stack { top: none } }
+
+pub fn Stack.is_empty(self) -> Bool { @top is none }
+
+pub fn Stack.peek(self) -> read T? { (try @top).item.value }
+
+pub fn Stack.push(edit self, take item: Frozen<T>) {
+  @top = Frozen.of(Cell { item, below: Stack { top: @top.take() } })
+}
+
+pub fn Stack.pop(edit self) -> Frozen<T>? {
+  Cell { item, below } = (try @top.take()).into_owned()
+  self = below
+  item
+}
+
+// Pops an item and pushes it on `other`. If no other stack shares the item's cell, the cell is
+// relinked and nothing is allocated.
+pub fn Stack.move_top_to(edit self, edit other: Stack<T>) {
+  var cell = @top.take() else panic("the stack is empty")
+  self = cell.edit_value(moved => replace(edit moved.below, Stack { top: other.top.take() }))
+  other.top = cell
+}
