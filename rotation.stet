@@ -1,0 +1,53 @@
+// A rotation works out a queue's next front, which is its front followed by its back in reverse. It
+// does that a step at a time, and is plain data in between, so every version has its own progress.
+//
+// It has two phases. Each line shows the stacks, top first, for a queue of 1 to 5:
+//
+//                 old_front  old_back  reversed_front  new_front
+//     start       1 2        5 4 3
+//     reversed                         2 1             3 4 5
+//     appended                                         1 2 3 4 5
+//
+// Meanwhile the queue pops from its own copy of the old front. What it pops is at the bottom of
+// reversed_front, so the second phase leaves those items out by stopping early.
+import ./stack { Stack }
+
+pub type Rotation<T: Owned> {
+  old_front: Stack<T>,
+  old_back: Stack<T>,
+  reversed_front: Stack<T>,
+  new_front: Stack<T>,
+
+  // How many items of the old front have been neither popped nor put on the new front.
+  pending: Size,
+}
+
+// The back has to have one more item than the front, which has `front_size`.
+pub fn Rotation.new(take front: Stack<T>, front_size: Size, take back: Stack<T>) -> Rotation<T> {
+  Rotation {
+    old_front: front,
+    old_back: back,
+    reversed_front: Stack.new(),
+    new_front: Stack.new(),
+    pending: front_size,
+  }
+}
+
+pub fn Rotation.is_finished(self) -> Bool { @pending == 0 and @old_back.is_empty() }
+
+// Moves at most two items. It does nothing once the rotation is finished.
+pub fn Rotation.step(edit self) {
+  if not @old_back.is_empty() {
+    @old_back.move_top_to(edit @new_front)
+    if not @old_front.is_empty() { @old_front.move_top_to(edit @reversed_front) }
+  } else if @pending > 0 {
+    @reversed_front.move_top_to(edit @new_front)
+    @pending -= 1
+  }
+}
+
+// Leaves the oldest item out of the new front, because the queue has popped it.
+pub fn Rotation.skip_oldest(edit self) { @pending -= 1 }
+
+// The result of a rotation that's finished.
+pub fn Rotation.into_front(take self) -> Stack<T> { @new_front }

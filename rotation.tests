@@ -1,0 +1,33 @@
+fn stack_of(top_first: [Int]) -> Stack<Int> {
+  var stack = Stack<Int>.new()
+  for item in reverse top_first { stack.push(Frozen.of(item)) }
+  stack
+}
+
+fn one_to_five() -> Rotation<Int> { Rotation.new(stack_of([1, 2]), 2, stack_of([5, 4, 3])) }
+
+test "a rotation takes a step for each item" {
+  var rotation = one_to_five()
+  for _ in 0..5 {
+    expect not rotation.is_finished()
+    rotation.step()
+  }
+
+  expect rotation.is_finished()
+  expect rotation.into_front() == stack_of([1, 2, 3, 4, 5])
+}
+
+test "an item that's popped in either phase is left out" {
+  var rotation = one_to_five()
+  for _ in 0..each(0..=4) { rotation.step() }
+  rotation.skip_oldest()
+  while not rotation.is_finished() { rotation.step() }
+  expect rotation.into_front() == stack_of([2, 3, 4, 5])
+}
+
+test "a step changes nothing in a finished rotation" {
+  var rotation = Rotation.new(stack_of([]), 0, stack_of([1]))
+  for _ in 0..each(1..=3) { rotation.step() }
+  expect rotation.is_finished()
+  expect rotation.into_front() == stack_of([1])
+}
