@@ -1,0 +1,135 @@
+// A queue, beside the plain list that it should behave like.
+type Version { queue: Queue<Int>, model: List<Int> }
+
+fn Version.new() -> Version { Version { queue: Queue.new(), model: [] } }
+
+fn Version.pushed(self, item: Int) -> Version {
+  Version { queue: @queue.push(item), model: @model + [item] }
+}
+
+fn Version.popped(self) -> Version {
+  (item, rest) = @queue.pop() else {
+    expect @model.is_empty()
+    return self
+  }
+
+  expect @model.first() == item.value
+  Version { queue: rest, model: @model[1..] }
+}
+
+fn Version.expect_agreement(self) {
+  expect @queue.size == @model.size
+  expect @queue.is_empty() == @model.is_empty()
+  expect @queue.peek() == @model.first()
+  expect drained(@queue) == @model
+}
+
+fn drained(take queue: Queue<Int>) -> List<Int> {
+  var items = List<Int>()
+  while queue.pop() is some((item, rest)) {
+    items.push(item)
+    queue = rest
+  }
+
+  items
+}
+
+test "an empty queue has nothing to peek at or pop" {
+  queue = Queue<Int>.new()
+  expect queue.is_empty() and queue.size == 0
+  expect queue.peek() is none and queue.pop() is none
+}
+
+test "two branches of one version don't see each other's changes" {
+  trunk = Queue<Int>.new().push(1).push(2).push(3)
+  left = trunk.push(4)
+  (first, rest) = try trunk.pop()
+  right = rest.push(5)
+  expect first.value == 1
+  expect drained(left) == [1, 2, 3, 4]
+  expect drained(right) == [2, 3, 5]
+  expect drained(trunk) == [1, 2, 3]
+}
+
+// Each version is checked after all of its descendants have been made.
+fn explore(version: Version, calls_left: Int) {
+  if calls_left > 0 {
+    explore(version.pushed(calls_left), calls_left - 1)
+    explore(version.popped(), calls_left - 1)
+  }
+
+  version.expect_agreement()
+}
+
+test "every sequence of up to 13 pushes and pops agrees with a list" { explore(Version.new(), 13) }
+
+// A run of calls on an earlier version, which `versions_back` picks.
+type Branch { versions_back: u8, calls: List<Call> }
+type Call = push(RunLength) | pop(RunLength)
+type RunLength = Int where 1 <= it <= 20
+
+test "a tree of versions agrees with a tree of lists" (branches: List<Branch>) {
+  var versions: List<Version> = [Version.new()], next_item = 0
+  for branch in branches {
+    var version = versions[versions.size - 1 - Int(branch.versions_back) % versions.size]
+    for call in branch.calls {
+      match call {
+        :push(count) => for _ in 0..count {
+          version = version.pushed(next_item)
+          next_item += 1
+        }
+        :pop(count) => for _ in 0..count { version = version.popped() }
+      }
+
+      versions.push(version)
+    }
+  }
+
+  for version in versions { version.expect_agreement() }
+}
+
+// With no other version alive, the queue relinks its cells instead of copying them.
+test "a queue that has no other versions agrees with a list" (calls: List<Call>) {
+  var queue = Queue<Int>.new(), pushed = 0, popped = 0
+  for call in calls {
+    match call {
+      :push(count) => for _ in 0..count {
+        queue = queue.push(pushed)
+        pushed += 1
+      }
+      :pop(count) => for _ in 0..min(count, pushed - popped) {
+        (item, rest) = try queue.pop()
+        expect item.value == popped
+        queue = rest
+        popped += 1
+      }
+    }
+  }
+
+  expect drained(queue) == List.filled_by(pushed - popped, i => popped + i)
+}
+
+unique type Ticket { number: Int }
+
+test "it holds items that can't be copied, compared or printed" {
+  one = Queue<Ticket>.new().push(Ticket { number: 1 })
+  two = one.push(Ticket { number: 2 })
+  (first, rest) = try two.pop()
+  expect first.number == 1 and rest.peek()?.number == 2
+  expect one.peek()?.number == 1 and two.peek()?.number == 1
+}
+
+test "an item that's none isn't mistaken for an empty queue" {
+  queue = Queue<Int?>.new().push(none)
+  expect queue.peek() is some(peeked) and peeked is none
+  (item, rest) = try queue.pop()
+  expect item.value is none and rest.is_empty()
+}
+
+test "changing a popped item doesn't change the versions that hold it" {
+  queue = Queue<Text>.new().push("do")
+  (item, _) = try queue.pop()
+  var note = item.into_owned()
+  note.add("#")
+  expect note == "do#" and queue.peek() == "do"
+}
