@@ -51,3 +51,12 @@ pub fn Rotation.skip_oldest(edit self) { @pending -= 1 }
 
 // The result of a rotation that's finished.
 pub fn Rotation.into_front(take self) -> Stack<T> { @new_front }
+
+// Turns a list of the queue's front into a list of what the new front will be.
+pub fn Rotation.lend_items(self, edit list: List<read T>) {
+  from self
+
+  list.truncate(@pending)  // The rest are on the new front already.
+  @old_back.lend_bottom_first(edit list)
+  @new_front.lend_top_first(edit list)
+}

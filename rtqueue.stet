@@ -24,6 +24,14 @@ pub fn Queue.new() -> Queue<T> {
   Queue { front: Stack.new(), rotation: none, back: Stack.new(), back_size: 0, size: 0 }
 }
 
+// A queue of these items, whose first is the oldest.
+pub fn Queue.of(take items: List<T>) -> Queue<T> {
+  size = items.size
+  var front = Stack<T>.new()
+  while items.pop() is some(item) { front.push(Frozen.of(item)) }
+  Queue { front, rotation: none, back: Stack.new(), back_size: 0, size }
+}
+
 pub fn Queue.is_empty(self) -> Bool { @size == 0 }
 
 // The oldest item, or none if the queue is empty.
@@ -46,6 +54,33 @@ pub fn Queue.pop(take self) -> (Frozen<T>, Queue<T>)? {
   @size -= 1
   @rotate()
   (item, self)
+}
+
+// Calls `combine` with the result so far and each item, oldest first. If it fails, the fold stops
+// and passes the failure on. This takes linear time, and borrows the items without copying them.
+pub fn Queue.fold<T: Owned, A, E>(self, take initial: A, combine: fn(take A, T) -> A fails E) -> A
+    fails E {
+  var folded = initial
+  for item in @in_order() { folded = combine(folded, item) }
+  folded
+}
+
+// A copy of each item, oldest first.
+pub fn Queue.to_list<T: Owned + Copy>(self) -> List<T> {
+  @fold(List<T>(), (take list, item) => {
+    list.push(item)
+    list
+  })
+}
+
+// A borrow of each item, oldest first.
+fn Queue.in_order(self) -> List<read T> {
+  var list = List<read T>()
+  list.reserve(@size)
+  @front.lend_top_first(edit list)
+  if @rotation is some(rotation) { rotation.lend_items(edit list) }
+  @back.lend_bottom_first(edit list)
+  list
 }
 
 // Starts a rotation if one is due, and advances the one that's under way.

@@ -22,6 +22,8 @@ fn Version.expect_agreement(self) {
   expect @queue.is_empty() == @model.is_empty()
   expect @queue.peek() == @model.first()
   expect drained(@queue) == @model
+  expect @queue.fold(List<Int>(), (visited, item) => visited + [item]) == @model
+  expect @queue.to_list() == @model
 }
 
 fn drained(take queue: Queue<Int>) -> List<Int> {
@@ -62,6 +64,11 @@ fn explore(version: Version, calls_left: Int) {
 }
 
 test "every sequence of up to 13 pushes and pops agrees with a list" { explore(Version.new(), 13) }
+
+test "so does every sequence of up to 9, on a queue that was made from a list" {
+  items = List.filled_by(each(0..=8), i => 100 + i)
+  explore(Version { queue: Queue.of(items), model: items }, 9)
+}
 
 // A run of calls on an earlier version, which `versions_back` picks.
 type Branch { versions_back: u8, calls: List<Call> }
@@ -117,6 +124,9 @@ test "it holds items that can't be copied, compared or printed" {
   (first, rest) = try two.pop()
   expect first.number == 1 and rest.peek()?.number == 2
   expect one.peek()?.number == 1 and two.peek()?.number == 1
+
+  total = two.fold(Ticket { number: 0 }, (sum, item) => Ticket { number: sum.number + item.number })
+  expect total.number == 3
 }
 
 test "an item that's none isn't mistaken for an empty queue" {
@@ -132,4 +142,21 @@ test "changing a popped item doesn't change the versions that hold it" {
   var note = item.into_owned()
   note.add("#")
   expect note == "do#" and queue.peek() == "do"
+}
+
+test "folding an empty queue gives the initial value" {
+  expect Queue<Int>.new().fold(7, (_, item) => item) == 7
+}
+
+data TooLarge { item: Int }
+
+test "a fold stops at its closure's first failure" {
+  var visited = List<Int>()
+  expect Queue.of([1, 8, 9]).fold(0, (sum, item) => {
+    visited.push(item)
+    if item > 5 { fail TooLarge { item } }
+    sum + item
+  }) fails TooLarge { item: 8 }
+
+  expect visited == [1, 8]
 }

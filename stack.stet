@@ -30,3 +30,23 @@ pub fn Stack.move_top_to(edit self, edit other: Stack<T>) {
   self = cell.edit_value(moved => replace(edit moved.below, Stack { top: other.top.take() }))
   other.top = cell
 }
+
+// Adds a borrow of each item to the list, top first.
+pub fn Stack.lend_top_first(self, edit list: List<read T>) {
+  from self
+
+  var rest: read Stack<T> = self
+  while rest.top is some(cell) {
+    list.push(cell.item.value)
+    rest = cell.below
+  }
+}
+
+// Adds a borrow of each item to the list, bottom first.
+pub fn Stack.lend_bottom_first(self, edit list: List<read T>) {
+  from self
+
+  start = list.size
+  @lend_top_first(edit list)
+  list[start..].reverse()
+}
