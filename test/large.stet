@@ -1,0 +1,61 @@
+// Runs queues of millions of items. A recursion would overflow the stack here, and a call that took
+// linear time wouldn't finish.
+import parallel
+import rtqueue { Queue }
+
+// The next push to a queue of 2^k - 2 items starts a rotation of all of them.
+const rotation_due = (1 << 21) - 2
+const reuses = 100_000
+
+fn check(holds: Bool, what: Str) {
+  if not holds { panic("failed: {what}") }
+}
+
+fn check_fold(queue: Queue<Int>, first: Int, size: Size) {
+  end = queue.fold(first, (expected, item) => {
+    check(item == expected, "a fold visits the items in order")
+    expected + 1
+  })
+
+  check(end == first + size and queue.size == size, "a fold visits every item")
+}
+
+fn check_reuse(queue: Queue<Int>) {
+  for item in 0..reuses {
+    (oldest, rest) = queue.push(item).pop() else panic("an item was just pushed")
+    check(oldest.value == 0 and rest.peek() == 1, "a reused version gives the same answer")
+  }
+}
+
+fn check_drain(take queue: Queue<Int>, size: Size) {
+  for expected in 0..size {
+    (item, rest) = queue.pop() else panic("failed: an item was lost")
+    check(item.value == expected, "items are popped in order")
+    queue = rest
+  }
+
+  check(queue.is_empty() and queue.pop() is none, "nothing is left")
+}
+
+fn main() {
+  // These are just before a rotation, in its first phase, in its second and after it.
+  sizes = [0, 1000, 750_000, 1_100_000].map(extra => rotation_due + extra)
+  var queue = Queue<Int>.new(), versions = List<Queue<Int>>()
+  for size in sizes {
+    while queue.size < size { queue = queue.push(queue.size) }
+    versions.push(queue)
+  }
+
+  // The versions share most of their cells, and several cores work on them at once.
+  _ = parallel.map(versions, version => {
+    check_reuse(version)
+    check_drain(version, version.size)
+  })
+
+  for at, size in sizes { check_fold(versions[at], 0, size) }
+
+  // This frees millions of linked cells in one go.
+  queue = Queue.new()
+  versions.clear()
+  check_fold(queue.push(7), 7, 1)
+}
