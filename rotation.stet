@@ -19,11 +19,33 @@ pub type Rotation<T: Owned> {
   new_front: Stack<T>,
 
   // How many items of the old front have been neither popped nor put on the new front.
-  pending: Size,
+  pub readonly pending: Size,
 }
+  // The back is one item longer, so the first phase can end when the back runs out.
+  claim @old_front.items().size == max(@old_back.items().size - 1, 0)
+  claim @pending <= @old_front.items().size + @reversed_front.items().size
+
+// The pending items, oldest first.
+pub spec fn Rotation.pending_items(self) -> [T] {
+  whole_front = @reversed_front.items().reversed() + @old_front.items()
+  whole_front[whole_front.size - @pending..]
+}
+
+// What the new front will be, oldest first.
+pub spec fn Rotation.items(self) -> [T] {
+  @pending_items() + @old_back.items().reversed() + @new_front.items()
+}
+
+// The steps that are left in the first phase.
+pub spec fn Rotation.reversals_left(self) -> Int { @old_back.items().size }
 
 // The back has to have one more item than the front, which has `front_size`.
 pub fn Rotation.new(take front: Stack<T>, front_size: Size, take back: Stack<T>) -> Rotation<T> {
+  proved require front.items().size == front_size and back.items().size == front_size + 1
+  claim identical(result.items(), (old front).items() + (old back).items().reversed())
+  claim identical(result.pending_items(), (old front).items())
+  claim result.pending == front_size and result.reversals_left() == front_size + 1
+
   Rotation {
     old_front: front,
     old_back: back,
@@ -33,10 +55,22 @@ pub fn Rotation.new(take front: Stack<T>, front_size: Size, take back: Stack<T>)
   }
 }
 
-pub fn Rotation.is_finished(self) -> Bool { @pending == 0 and @old_back.is_empty() }
+pub fn Rotation.is_finished(self) -> Bool {
+  claim result == (@pending == 0 and @reversals_left() == 0)
+
+  @pending == 0 and @old_back.is_empty()
+}
 
 // Moves at most two items. It does nothing once the rotation is finished.
 pub fn Rotation.step(edit self) {
+  spec before = old self
+
+  claim identical(@items(), before.items())
+  claim identical(@pending_items(), before.pending_items()[..@pending])
+  claim @reversals_left() == max(before.reversals_left() - 1, 0)
+  claim @pending
+    == if before.reversals_left() > 0 { before.pending } else { max(before.pending - 1, 0) }
+
   if not @old_back.is_empty() {
     @old_back.move_top_to(edit @new_front)
     if not @old_front.is_empty() { @old_front.move_top_to(edit @reversed_front) }
@@ -47,14 +81,28 @@ pub fn Rotation.step(edit self) {
 }
 
 // Leaves the oldest item out of the new front, because the queue has popped it.
-pub fn Rotation.skip_oldest(edit self) { @pending -= 1 }
+pub fn Rotation.skip_oldest(edit self) {
+  proved require @pending > 0
+  claim identical(@items(), (old self).items()[1..])
+  claim identical(@pending_items(), (old self).pending_items()[1..])
+  claim @pending == old @pending - 1 and @reversals_left() == (old self).reversals_left()
+
+  @pending -= 1
+}
 
 // The result of a rotation that's finished.
-pub fn Rotation.into_front(take self) -> Stack<T> { @new_front }
+pub fn Rotation.into_front(take self) -> Stack<T> {
+  proved require @pending == 0 and @reversals_left() == 0
+  claim identical(result.items(), (old self).items())
+
+  @new_front
+}
 
 // Turns a list of the queue's front into a list of what the new front will be.
 pub fn Rotation.lend_items(self, edit list: List<read T>) {
   from self
+  proved require @pending <= list.size and identical(list[..@pending], @pending_items())
+  claim identical(list, @items())
 
   list.truncate(@pending)  // The rest are on the new front already.
   @old_back.lend_bottom_first(edit list)

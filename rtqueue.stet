@@ -8,51 +8,84 @@ pub module
 import ./rotation { Rotation }
 import ./stack { Stack }
 
+pub type Queue<T: Owned> { parts: Parts<T>, pub readonly size: Size }
+  claim @size == @parts.items().size
+  claim @parts.is_on_schedule(calls_behind: 0)
+
 // Items are popped from `front` and pushed on `back`. As soon as the back holds more than half of
 // them, a rotation takes it over and starts to build the next front. Each push and pop advances
 // that, so it's finished before the front runs out, and before another has to start.
-pub type Queue<T: Owned> {
-  front: Stack<T>,
-  rotation: Rotation<T>?,
-  back: Stack<T>,
-  back_size: Size,
-  pub readonly size: Size,
-}
+type Parts<T: Owned> { front: Stack<T>, rotation: Rotation<T>?, back: Stack<T>, back_size: Size }
+
+// The plain list that a version stands for, oldest first. The claims are written in terms of it.
+pub spec fn Queue.items(self) -> [T] { @parts.items() }
 
 // An empty queue.
 pub fn Queue.new() -> Queue<T> {
-  Queue { front: Stack.new(), rotation: none, back: Stack.new(), back_size: 0, size: 0 }
+  claim result.items().size == 0
+
+  Queue.with_front(Stack.new(), 0)
 }
 
 // A queue of these items, whose first is the oldest.
 pub fn Queue.of(take items: List<T>) -> Queue<T> {
+  claim identical(result.items(), old items)
+
   size = items.size
   var front = Stack<T>.new()
-  while items.pop() is some(item) { front.push(Frozen.of(item)) }
-  Queue { front, rotation: none, back: Stack.new(), back_size: 0, size }
+  while items.pop() is some(item) {
+    invariant identical(items + front.items(), old items)
+
+    front.push(Frozen.of(item))
+  }
+
+  Queue.with_front(front, size)
 }
 
-pub fn Queue.is_empty(self) -> Bool { @size == 0 }
+fn Queue.with_front(take front: Stack<T>, size: Size) -> Queue<T> {
+  proved require size == front.items().size
+  claim identical(result.items(), (old front).items())
+
+  Queue { parts: Parts { front, rotation: none, back: Stack.new(), back_size: 0 }, size }
+}
+
+pub fn Queue.is_empty(self) -> Bool {
+  claim result == (@items().size == 0)
+
+  @size == 0
+}
 
 // The oldest item, or none if the queue is empty.
-pub fn Queue.peek(self) -> read T? { @front.peek() }
+pub fn Queue.peek(self) -> read T? {
+  claim identical(result, @items().first())
+
+  @parts.front.peek()
+}
 
 // Returns a version that has `item` at the back.
 pub fn Queue.push(take self, take item: T) -> Queue<T> {
-  @back.push(Frozen.of(item))
-  @back_size += 1
+  claim identical(result.items(), (old self).items() + [old item])
+
+  @parts.back.push(Frozen.of(item))
+  @parts.back_size += 1
   @size += 1
-  @rotate()
+  @parts.rotate(@size)
   self
 }
 
 // Returns the oldest item and a version without it, or none if the queue is empty. The item is
 // Frozen because other versions may still hold it.
 pub fn Queue.pop(take self) -> (Frozen<T>, Queue<T>)? {
-  item = try @front.pop()
-  if edit @rotation is some(rotation) { rotation.skip_oldest() }
+  claim if result is some((oldest, rest)) {
+    identical([oldest.value] + rest.items(), (old self).items())
+  } else {
+    (old self).items().size == 0
+  }
+
+  item = try @parts.front.pop()
+  if edit @parts.rotation is some(rotation) { rotation.skip_oldest() }
   @size -= 1
-  @rotate()
+  @parts.rotate(@size)
   (item, self)
 }
 
@@ -67,6 +100,8 @@ pub fn Queue.fold<T: Owned, A, E>(self, take initial: A, combine: fn(take A, T) 
 
 // A copy of each item, oldest first.
 pub fn Queue.to_list<T: Owned + Copy>(self) -> List<T> {
+  claim identical(result, @items())
+
   @fold(List<T>(), (take list, item) => {
     list.push(item)
     list
@@ -75,17 +110,23 @@ pub fn Queue.to_list<T: Owned + Copy>(self) -> List<T> {
 
 // A borrow of each item, oldest first.
 fn Queue.in_order(self) -> List<read T> {
+  claim identical(result, @items())
+
   var list = List<read T>()
   list.reserve(@size)
-  @front.lend_top_first(edit list)
-  if @rotation is some(rotation) { rotation.lend_items(edit list) }
-  @back.lend_bottom_first(edit list)
+  @parts.front.lend_top_first(edit list)
+  if @parts.rotation is some(rotation) { rotation.lend_items(edit list) }
+  @parts.back.lend_bottom_first(edit list)
   list
 }
 
 // Starts a rotation if one is due, and advances the one that's under way.
-fn Queue.rotate(edit self) {
-  front_size = @size - @back_size
+fn Parts.rotate(edit self, size: Size) {
+  proved require size == @items().size and @is_on_schedule(calls_behind: 1)
+  claim identical(@items(), (old self).items())
+  claim @is_on_schedule(calls_behind: 0)
+
+  front_size = size - @back_size
   if @back_size > front_size {
     @rotation = Rotation.new(@front, front_size, replace(edit @back, Stack.new()))
     @back_size = 0
@@ -98,4 +139,24 @@ fn Queue.rotate(edit self) {
     @front = rotation.into_front()
     @rotation = none
   }
+}
+
+spec fn Parts.items(self) -> [T] {
+  older = if @rotation is some(rotation) { rotation.items() } else { @front.items() }
+  older + @back.items().reversed()
+}
+
+// Whether the rotation will finish in time. A push or a pop leaves it one call behind, until
+// `rotate` catches up.
+spec fn Parts.is_on_schedule(self, calls_behind: Int) -> Bool {
+  // How many more calls can be made before the back holds more than half of the items.
+  slack = @items().size - 2 * @back_size
+  if @back_size != @back.items().size { return false }
+  rotation = @rotation else return slack + calls_behind >= 0
+
+  identical(@front.items().first_items(rotation.pending), rotation.pending_items())
+    // The front won't run out first.
+    and rotation.pending + calls_behind >= max(rotation.reversals_left(), 1)
+    // Nor will the next rotation be due.
+    and slack + calls_behind >= max(rotation.reversals_left() + rotation.pending, calls_behind)
 }

@@ -7,17 +7,42 @@ type Cell<T: Owned> { item: Frozen<T>, below: Stack<T> }
 
 pub type Stack<T: Owned> { top: Frozen<Cell<T>>? }
 
-pub fn Stack.new() -> Stack<T> { Stack { top: none } }
+// The list that a stack stands for, top first.
+pub spec fn Stack.items(self) -> [T] {
+  if @top is some(cell) { [cell.item.value] + cell.below.items() } else { [] }
+}
 
-pub fn Stack.is_empty(self) -> Bool { @top is none }
+pub fn Stack.new() -> Stack<T> {
+  claim result.items().size == 0
 
-pub fn Stack.peek(self) -> read T? { (try @top).item.value }
+  Stack { top: none }
+}
+
+pub fn Stack.is_empty(self) -> Bool {
+  claim result == (@items().size == 0)
+
+  @top is none
+}
+
+pub fn Stack.peek(self) -> read T? {
+  claim identical(result, @items().first())
+
+  (try @top).item.value
+}
 
 pub fn Stack.push(edit self, take item: Frozen<T>) {
+  claim identical(@items(), [(old item).value] + (old self).items())
+
   @top = Frozen.of(Cell { item, below: Stack { top: @top.take() } })
 }
 
 pub fn Stack.pop(edit self) -> Frozen<T>? {
+  claim if result is some(item) {
+    identical((old self).items(), [item.value] + @items())
+  } else {
+    (old self).items().size == 0 and @items().size == 0
+  }
+
   Cell { item, below } = (try @top.take()).into_owned()
   self = below
   item
@@ -26,6 +51,10 @@ pub fn Stack.pop(edit self) -> Frozen<T>? {
 // Pops an item and pushes it on `other`. If no other stack shares the item's cell, the cell is
 // relinked and nothing is allocated.
 pub fn Stack.move_top_to(edit self, edit other: Stack<T>) {
+  proved require @items().size > 0
+  claim identical(@items(), (old self).items()[1..])
+  claim identical(other.items(), [(old self).items()[0]] + (old other).items())
+
   var cell = @top.take() else panic("the stack is empty")
   self = cell.edit_value(moved => replace(edit moved.below, Stack { top: other.top.take() }))
   other.top = cell
@@ -34,9 +63,12 @@ pub fn Stack.move_top_to(edit self, edit other: Stack<T>) {
 // Adds a borrow of each item to the list, top first.
 pub fn Stack.lend_top_first(self, edit list: List<read T>) {
   from self
+  claim identical(list, old list + @items())
 
   var rest: read Stack<T> = self
   while rest.top is some(cell) {
+    invariant identical(list + rest.items(), old list + @items())
+
     list.push(cell.item.value)
     rest = cell.below
   }
@@ -45,6 +77,7 @@ pub fn Stack.lend_top_first(self, edit list: List<read T>) {
 // Adds a borrow of each item to the list, bottom first.
 pub fn Stack.lend_bottom_first(self, edit list: List<read T>) {
   from self
+  claim identical(list, old list + @items().reversed())
 
   start = list.size
   @lend_top_first(edit list)
