@@ -5,6 +5,9 @@
 
 pub module
 
+must only panic explicitly
+
+import cost
 import ./rotation { Rotation }
 import ./stack { Stack }
 
@@ -58,6 +61,9 @@ pub fn Queue.is_empty(self) -> Bool {
 // The oldest item, or none if the queue is empty.
 pub fn Queue.peek(self) -> read T? {
   claim identical(result, @items().first())
+  claim cost.steps() <= 1
+  claim never panics
+  claim never allocates
 
   @parts.front.peek()
 }
@@ -65,6 +71,8 @@ pub fn Queue.peek(self) -> read T? {
 // Returns a version that has `item` at the back.
 pub fn Queue.push(take self, take item: T) -> Queue<T> {
   claim identical(result.items(), (old self).items() + [old item])
+  claim cost.steps() <= 1
+  claim never panics except [Queue.push]  // Its own two counts would overflow at 2^56 items.
 
   @parts.back.push(Frozen.of(item))
   @parts.back_size += 1
@@ -81,6 +89,9 @@ pub fn Queue.pop(take self) -> (Frozen<T>, Queue<T>)? {
   } else {
     (old self).items().size == 0
   }
+
+  claim cost.steps() <= 1
+  claim never panics
 
   item = try @parts.front.pop()
   if edit @parts.rotation is some(rotation) { rotation.skip_oldest() }
@@ -111,6 +122,8 @@ pub fn Queue.to_list<T: Owned + Copy>(self) -> List<T> {
 // A borrow of each item, oldest first.
 fn Queue.in_order(self) -> List<read T> {
   claim identical(result, @items())
+  claim cost.steps() <= 3 * @size
+  claim never panics
 
   var list = List<read T>()
   list.reserve(@size)
@@ -155,6 +168,7 @@ spec fn Parts.is_on_schedule(self, calls_behind: Int) -> Bool {
   rotation = @rotation else return slack + calls_behind >= 0
 
   identical(@front.items().first_items(rotation.pending), rotation.pending_items())
+    and @front.items().size <= rotation.items().size
     // The front won't run out first.
     and rotation.pending + calls_behind >= max(rotation.reversals_left(), 1)
     // Nor will the next rotation be due.
