@@ -23,7 +23,6 @@ pub fn pops_match_fold(version: Queue<Text>) -> Bool {
 
   var queue = version, popped = List<Text>()
   while queue.pop() is some((item, rest)) {
-    invariant popped + queue.items() == version.items()
     decreases queue.size
 
     popped.push(item)

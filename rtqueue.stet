@@ -68,7 +68,8 @@ pub fn Queue.peek(self) -> read T? {
   @parts.front.peek()
 }
 
-// Returns a version that has `item` at the back.
+// Returns a version that has `item` at the back. A caller that goes on using the old version keeps
+// it, since `take` then gets a copy. One that doesn't lets its cells be reused.
 pub fn Queue.push(take self, take item: T) -> Queue<T> {
   claim identical(result.items(), (old self).items() + [old item])
   claim cost.steps() <= 1
@@ -101,7 +102,7 @@ pub fn Queue.pop(take self) -> (Frozen<T>, Queue<T>)? {
 }
 
 // Calls `combine` with the result so far and each item, oldest first. If it fails, the fold stops
-// and passes the failure on. This takes linear time, and borrows the items without copying them.
+// and passes the failure on. This takes linear time, and makes a temporary list of borrows.
 pub fn Queue.fold<T: Owned, A, E>(self, take initial: A, combine: fn(take A, T) -> A fails E) -> A
     fails E {
   var folded = initial

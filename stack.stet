@@ -69,6 +69,7 @@ pub fn Stack.lend_top_first(self, edit list: List<read T>) {
 
   var rest: read Stack<T> = self
   while rest.top is some(cell) {
+    // What's been added and what's left make up the whole stack.
     invariant identical(list + rest.items(), old list + @items())
     invariant cost.steps() + rest.items().size <= @items().size
     decreases rest.items().size
