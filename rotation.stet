@@ -90,12 +90,12 @@ pub fn Rotation.skip_oldest(edit self) {
   @pending -= 1
 }
 
-// The result of a rotation that's finished.
-pub fn Rotation.into_front(take self) -> Stack<T> {
+// Takes a finished rotation apart, into the new front and the items that were left out of it.
+pub fn Rotation.into_stacks(take self) -> (Stack<T>, Stack<T>) {
   proved require @pending == 0 and @reversals_left() == 0
-  claim identical(result.items(), (old self).items())
+  claim identical(result.0.items(), (old self).items())
 
-  @new_front
+  (@new_front, @reversed_front)
 }
 
 // Turns a list of the queue's front into a list of what the new front will be.

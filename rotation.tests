@@ -14,7 +14,7 @@ test "a rotation takes a step for each item" {
   }
 
   expect rotation.is_finished()
-  expect rotation.into_front() == stack_of([1, 2, 3, 4, 5])
+  expect rotation.into_stacks() == (stack_of([1, 2, 3, 4, 5]), stack_of([]))
 }
 
 test "an item that's popped in either phase is left out" {
@@ -22,12 +22,12 @@ test "an item that's popped in either phase is left out" {
   for _ in 0..each(0..=4) { rotation.step() }
   rotation.skip_oldest()
   while not rotation.is_finished() { rotation.step() }
-  expect rotation.into_front() == stack_of([2, 3, 4, 5])
+  expect rotation.into_stacks() == (stack_of([2, 3, 4, 5]), stack_of([1]))
 }
 
 test "a step changes nothing in a finished rotation" {
   var rotation = Rotation.new(stack_of([]), 0, stack_of([1]))
   for _ in 0..each(1..=3) { rotation.step() }
   expect rotation.is_finished()
-  expect rotation.into_front() == stack_of([1])
+  expect rotation.into_stacks() == (stack_of([1]), stack_of([]))
 }

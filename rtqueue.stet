@@ -18,7 +18,17 @@ pub type Queue<T: Owned> { parts: Parts<T>, pub readonly size: Size }
 // Items are popped from `front` and pushed on `back`. As soon as the back holds more than half of
 // them, a rotation takes it over and starts to build the next front. Each push and pop advances
 // that, so it's finished before the front runs out, and before another has to start.
-type Parts<T: Owned> { front: Stack<T>, rotation: Rotation<T>?, back: Stack<T>, back_size: Size }
+type Parts<T: Owned> {
+  front: Stack<T>,
+  rotation: Rotation<T>?,
+  back: Stack<T>,
+  back_size: Size,
+  leftovers: Leftovers<T>,
+}
+
+// What the last rotation no longer needs. Freeing that all at once would stall the call that
+// finished it, so each later call frees a little.
+type Leftovers<T: Owned> { old_front: Stack<T>, skipped: Stack<T> }
 
 // The plain list that a version stands for, oldest first. The claims are written in terms of it.
 pub spec fn Queue.items(self) -> [T] { @parts.items() }
@@ -49,7 +59,8 @@ fn Queue.with_front(take front: Stack<T>, size: Size) -> Queue<T> {
   proved require size == front.items().size
   claim identical(result.items(), (old front).items())
 
-  Queue { parts: Parts { front, rotation: none, back: Stack.new(), back_size: 0 }, size }
+  leftovers = Leftovers<T> { old_front: Stack.new(), skipped: Stack.new() }
+  Queue { parts: Parts { front, rotation: none, back: Stack.new(), back_size: 0, leftovers }, size }
 }
 
 pub fn Queue.is_empty(self) -> Bool {
@@ -146,13 +157,19 @@ fn Parts.rotate(edit self, size: Size) {
     @back_size = 0
   }
 
-  edit rotation = @rotation else return
+  edit rotation = @rotation else return @leftovers.free_some()
   rotation.step()
   rotation.step()
   if rotation.is_finished() {
-    @front = rotation.into_front()
+    (new_front, skipped) = rotation.into_stacks()
     @rotation = none
+    @leftovers = Leftovers { old_front: replace(edit @front, new_front), skipped }
   }
+}
+
+fn Leftovers.free_some(edit self) {
+  _ = @old_front.pop()
+  _ = @skipped.pop()
 }
 
 spec fn Parts.items(self) -> [T] {
