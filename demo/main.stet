@@ -7,6 +7,7 @@ const full_charge = 10
 data Delivery { place: Text, charge_needed: Int, passes_charger: Bool = false }
 
 // Returns the steps of a plan that makes every delivery, or none if there isn't one.
+// allow(may-not-terminate): Each call makes a delivery, or recharges, but not twice in a row.
 fn plan(pending: Queue<Delivery>, charge: Int, steps: Queue<Text>) -> Queue<Text>? {
   (next, rest) = pending.pop() else return steps
   if next.charge_needed > charge {
