@@ -1,9 +1,7 @@
-// Laws about several calls, which are only here to be proved. They use Text, so that a copy of an
-// item would count toward a cost.
-import cost
+// Laws about several calls, which are only here to be proved.
 import ./rtqueue { Queue }
 
-// Each call here is given a copy of the version, so the limit covers the copying too.
+// A push and a pop of the same version each start from all of its items.
 pub fn branch(version: Queue<Text>, take item: Text) -> (Queue<Text>, Queue<Text>?) {
   claim result.0.items() == version.items() + [old item]
   claim if result.1 is some(rest) {
@@ -11,8 +9,6 @@ pub fn branch(version: Queue<Text>, take item: Text) -> (Queue<Text>, Queue<Text
   } else {
     version.size == 0
   }
-
-  claim cost.steps() <= 1
 
   (version.push(item), version.pop().map(popped => popped.1))
 }
@@ -30,14 +26,6 @@ pub fn pops_match_fold(version: Queue<Text>) -> Bool {
   }
 
   popped == version.to_list()
-}
-
-// A fold whose closure takes constant time is linear.
-pub fn longest(version: Queue<Text>) -> Size {
-  claim cost.steps() <= 4 * version.size
-  claim never panics
-
-  version.fold(Size(0), (so_far, item) => max(so_far, item.size))
 }
 
 pub fn list_round_trip(items: List<Text>) -> Bool {

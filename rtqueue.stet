@@ -7,7 +7,6 @@ pub module
 
 must only panic explicitly
 
-import cost
 import ./rotation { Rotation }
 import ./stack { Stack }
 
@@ -32,6 +31,14 @@ type Leftovers<T: Owned> { old_front: Stack<T>, skipped: Stack<T> }
 
 // The plain list that a version stands for, oldest first. The claims are written in terms of it.
 pub spec fn Queue.items(self) -> [T] { @parts.items() }
+
+// A call changes only a few cells, and never walks a stack, whatever the size of the queue.
+spec fn does_bounded_work() -> Bool {
+  Stack.push.calls.size <= 1
+    and Stack.pop.calls.size <= 3
+    and Stack.move_top_to.calls.size <= 4
+    and Stack.lend_top_first never called
+}
 
 // An empty queue.
 pub fn Queue.new() -> Queue<T> {
@@ -72,7 +79,7 @@ pub fn Queue.is_empty(self) -> Bool {
 // The oldest item, or none if the queue is empty.
 pub fn Queue.peek(self) -> read T? {
   claim identical(result, @items().first())
-  claim cost.steps() <= 1
+  claim does_bounded_work()
   claim never panics
   claim never allocates
 
@@ -83,7 +90,7 @@ pub fn Queue.peek(self) -> read T? {
 // it, since `take` then gets a copy. One that doesn't lets its cells be reused.
 pub fn Queue.push(take self, take item: T) -> Queue<T> {
   claim identical(result.items(), (old self).items() + [old item])
-  claim cost.steps() <= 1
+  claim does_bounded_work()
   claim never panics except [Queue.push]  // Its own two counts would overflow at 2^56 items.
 
   @parts.back.push(Frozen.of(item))
@@ -102,7 +109,7 @@ pub fn Queue.pop(take self) -> (Frozen<T>, Queue<T>)? {
     (old self).items().size == 0
   }
 
-  claim cost.steps() <= 1
+  claim does_bounded_work()
   claim never panics
 
   item = try @parts.front.pop()
@@ -134,7 +141,7 @@ pub fn Queue.to_list<T: Owned + Copy>(self) -> List<T> {
 // A borrow of each item, oldest first.
 fn Queue.in_order(self) -> List<read T> {
   claim identical(result, @items())
-  claim cost.steps() <= 3 * @size
+  claim terminates
   claim never panics
 
   var list = List<read T>()

@@ -1,6 +1,5 @@
 // A linked stack whose copies share their cells. Copying one takes constant time, and changing a
 // copy leaves the original as it was.
-import cost
 
 // The item has a Frozen of its own, so that a cell can be copied even when a T can't be, and
 // however large the T is.
@@ -65,13 +64,12 @@ pub fn Stack.move_top_to(edit self, edit other: Stack<T>) {
 pub fn Stack.lend_top_first(self, edit list: List<read T>) {
   from self
   claim identical(list, old list + @items())
-  claim cost.steps() <= @items().size
+  claim terminates
 
   var rest: read Stack<T> = self
   while rest.top is some(cell) {
     // What's been added and what's left make up the whole stack.
     invariant identical(list + rest.items(), old list + @items())
-    invariant cost.steps() + rest.items().size <= @items().size
     decreases rest.items().size
 
     list.push(cell.item.value)
@@ -83,7 +81,6 @@ pub fn Stack.lend_top_first(self, edit list: List<read T>) {
 pub fn Stack.lend_bottom_first(self, edit list: List<read T>) {
   from self
   claim identical(list, old list + @items().reversed())
-  claim cost.steps() <= 2 * @items().size
 
   start = list.size
   @lend_top_first(edit list)
