@@ -14,3 +14,9 @@
 4. A fold visits the elements in the order that popping would, even in mid-rotation, and takes
    linear time.
 5. No queue makes a call panic, whether it's empty or has millions of elements.
+
+## Other rules
+- A popped item may stay in memory for a while, because a rotation or its leftovers still refer to
+  it. Later pushes and pops release it, and an empty queue holds no items.
+- Queues can't be compared with `==`, since equal contents may be at different stages of a rotation.
+  Compare their `to_list()`.
