@@ -7,44 +7,19 @@ pub module
 
 must only panic explicitly
 
-import ./rotation { Rotation }
-import ./stack { Stack }
+import ./hood_melville { LinkedQueue, does_bounded_work }
 
-pub type Queue<T: Owned> { parts: Parts<T>, pub readonly size: Size }
-  claim @size == @parts.items().size
-  claim @parts.is_on_schedule(calls_behind: 0)
-
-// Items are popped from `front` and pushed on `back`. As soon as the back holds more than half of
-// them, a rotation takes it over and starts to build the next front. Each push and pop advances
-// that, so it's finished before the front runs out, and before another has to start.
-type Parts<T: Owned> {
-  front: Stack<T>,
-  rotation: Rotation<T>?,
-  back: Stack<T>,
-  back_size: Size,
-  leftovers: Leftovers<T>,
-}
-
-// What the last rotation no longer needs. Freeing that all at once would stall the call that
-// finished it, so each later call frees a little.
-type Leftovers<T: Owned> { old_front: Stack<T>, skipped: Stack<T> }
+pub type Queue<T: Owned> { linked: LinkedQueue<T>, pub readonly size: Size }
+  claim @size == @linked.items().size
 
 // The plain list that a version stands for, oldest first. The claims are written in terms of it.
-pub spec fn Queue.items(self) -> [T] { @parts.items() }
-
-// A call changes only a few cells, and never walks a stack, whatever the size of the queue.
-spec fn does_bounded_work() -> Bool {
-  Stack.push.calls.size <= 1
-    and Stack.pop.calls.size <= 3
-    and Stack.move_top_to.calls.size <= 4
-    and Stack.lend_top_first never called
-}
+pub spec fn Queue.items(self) -> [T] { @linked.items() }
 
 // An empty queue.
 pub fn Queue.new() -> Queue<T> {
   claim result.items().size == 0
 
-  Queue.with_front(Stack.new(), 0)
+  Queue { linked: LinkedQueue.new(), size: 0 }
 }
 
 // A queue of these items, whose first is the oldest.
@@ -52,22 +27,7 @@ pub fn Queue.of(take items: List<T>) -> Queue<T> {
   claim identical(result.items(), old items)
 
   size = items.size
-  var front = Stack<T>.new()
-  while items.pop() is some(item) {
-    invariant identical(items + front.items(), old items)
-
-    front.push(Frozen.of(item))
-  }
-
-  Queue.with_front(front, size)
-}
-
-fn Queue.with_front(take front: Stack<T>, size: Size) -> Queue<T> {
-  proved require size == front.items().size
-  claim identical(result.items(), (old front).items())
-
-  leftovers = Leftovers<T> { old_front: Stack.new(), skipped: Stack.new() }
-  Queue { parts: Parts { front, rotation: none, back: Stack.new(), back_size: 0, leftovers }, size }
+  Queue { linked: LinkedQueue.of(items), size }
 }
 
 pub fn Queue.is_empty(self) -> Bool {
@@ -83,7 +43,7 @@ pub fn Queue.peek(self) -> read T? {
   claim never panics
   claim never allocates
 
-  @parts.front.peek()
+  @linked.peek()
 }
 
 // Returns a version that has `item` at the back. A caller that goes on using the old version keeps
@@ -91,12 +51,10 @@ pub fn Queue.peek(self) -> read T? {
 pub fn Queue.push(take self, take item: T) -> Queue<T> {
   claim identical(result.items(), (old self).items() + [old item])
   claim does_bounded_work()
-  claim never panics except [Queue.push]  // Its own two counts would overflow at 2^56 items.
+  claim never panics except [LinkedQueue.push]  // Its counts would overflow at 2^56 items.
 
-  @parts.back.push(Frozen.of(item))
-  @parts.back_size += 1
-  @size += 1
-  @parts.rotate(@size)
+  @linked = @linked.push(item)
+  @size = @linked.size
   self
 }
 
@@ -112,11 +70,9 @@ pub fn Queue.pop(take self) -> (Frozen<T>, Queue<T>)? {
   claim does_bounded_work()
   claim never panics
 
-  item = try @parts.front.pop()
-  if edit @parts.rotation is some(rotation) { rotation.skip_oldest() }
-  @size -= 1
-  @parts.rotate(@size)
-  (item, self)
+  (item, linked) = try @linked.pop()
+  size = linked.size
+  (item, Queue { linked, size })
 }
 
 // Calls `combine` with the result so far and each item, oldest first. If it fails, the fold stops
@@ -124,7 +80,7 @@ pub fn Queue.pop(take self) -> (Frozen<T>, Queue<T>)? {
 pub fn Queue.fold<T: Owned, A, E>(self, take initial: A, combine: fn(take A, T) -> A fails E) -> A
     fails E {
   var folded = initial
-  for item in @in_order() { folded = combine(folded, item) }
+  for item in @linked.in_order() { folded = combine(folded, item) }
   folded
 }
 
@@ -136,66 +92,4 @@ pub fn Queue.to_list<T: Owned + Copy>(self) -> List<T> {
     list.push(item)
     list
   })
-}
-
-// A borrow of each item, oldest first.
-fn Queue.in_order(self) -> List<read T> {
-  claim identical(result, @items())
-  claim terminates
-  claim never panics
-
-  var list = List<read T>()
-  list.reserve(@size)
-  @parts.front.lend_top_first(edit list)
-  if @parts.rotation is some(rotation) { rotation.lend_items(edit list) }
-  @parts.back.lend_bottom_first(edit list)
-  list
-}
-
-// Starts a rotation if one is due, and advances the one that's under way.
-fn Parts.rotate(edit self, size: Size) {
-  proved require size == @items().size and @is_on_schedule(calls_behind: 1)
-  claim identical(@items(), (old self).items())
-  claim @is_on_schedule(calls_behind: 0)
-
-  front_size = size - @back_size
-  if @back_size > front_size {
-    @rotation = Rotation.new(@front, front_size, replace(edit @back, Stack.new()))
-    @back_size = 0
-  }
-
-  edit rotation = @rotation else return @leftovers.free_some()
-  rotation.step()
-  rotation.step()
-  if rotation.is_finished() {
-    (new_front, skipped) = rotation.into_stacks()
-    @rotation = none
-    @leftovers = Leftovers { old_front: replace(edit @front, new_front), skipped }
-  }
-}
-
-fn Leftovers.free_some(edit self) {
-  _ = @old_front.pop()
-  _ = @skipped.pop()
-}
-
-spec fn Parts.items(self) -> [T] {
-  older = if @rotation is some(rotation) { rotation.items() } else { @front.items() }
-  older + @back.items().reversed()
-}
-
-// Whether the rotation will finish in time. A push or a pop leaves it one call behind, until
-// `rotate` catches up.
-spec fn Parts.is_on_schedule(self, calls_behind: Int) -> Bool {
-  // How many more calls can be made before the back holds more than half of the items.
-  slack = @items().size - 2 * @back_size
-  if @back_size != @back.items().size { return false }
-  rotation = @rotation else return slack + calls_behind >= 0
-
-  identical(@front.items().first_items(rotation.pending), rotation.pending_items())
-    and @front.items().size <= rotation.items().size
-    // The front won't run out first.
-    and rotation.pending + calls_behind >= max(rotation.reversals_left(), 1)
-    // Nor will the next rotation be due.
-    and slack + calls_behind >= max(rotation.reversals_left() + rotation.pending, calls_behind)
 }

@@ -24,13 +24,6 @@ fn Version.expect_agreement(self) {
   expect drained(@queue) == @model
   expect @queue.fold(List<Int>(), (visited, item) => visited + [item]) == @model
   expect @queue.to_list() == @model
-
-  // Leftovers are gone before the next rotation makes more, and an empty queue keeps no items
-  // alive.
-  if @queue.parts.rotation is not none or @queue.is_empty() {
-    leftovers = @queue.parts.leftovers
-    expect leftovers.old_front.is_empty() and leftovers.skipped.is_empty()
-  }
 }
 
 fn drained(take queue: Queue<Int>) -> List<Int> {

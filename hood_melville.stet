@@ -1,0 +1,173 @@
+// A persistent queue with a linked cell for each item, by the method of Hood and Melville.
+import ./rotation { Rotation }
+import ./stack { Stack }
+
+pub type LinkedQueue<T: Owned> { parts: Parts<T>, pub readonly size: Size }
+  claim @size == @parts.items().size
+  claim @parts.is_on_schedule(calls_behind: 0)
+
+// Items are popped from `front` and pushed on `back`. As soon as the back holds more than half of
+// them, a rotation takes it over and starts to build the next front. Each push and pop advances
+// that, so it's finished before the front runs out, and before another has to start.
+type Parts<T: Owned> {
+  front: Stack<T>,
+  rotation: Rotation<T>?,
+  back: Stack<T>,
+  back_size: Size,
+  leftovers: Leftovers<T>,
+}
+
+// What the last rotation no longer needs. Freeing that all at once would stall the call that
+// finished it, so each later call frees a little.
+type Leftovers<T: Owned> { old_front: Stack<T>, skipped: Stack<T> }
+
+// The plain list that a version stands for, oldest first. The claims are written in terms of it.
+pub spec fn LinkedQueue.items(self) -> [T] { @parts.items() }
+
+// A call changes only a few cells, and never walks a stack, whatever the size of the queue.
+pub spec fn does_bounded_work() -> Bool {
+  Stack.push.calls.size <= 1
+    and Stack.pop.calls.size <= 3
+    and Stack.move_top_to.calls.size <= 4
+    and Stack.lend_top_first never called
+}
+
+// An empty queue.
+pub fn LinkedQueue.new() -> LinkedQueue<T> {
+  claim result.items().size == 0
+
+  LinkedQueue.with_front(Stack.new(), 0)
+}
+
+// A queue of these items, whose first is the oldest.
+pub fn LinkedQueue.of(take items: List<T>) -> LinkedQueue<T> {
+  claim identical(result.items(), old items)
+
+  size = items.size
+  var front = Stack<T>.new()
+  while items.pop() is some(item) {
+    invariant identical(items + front.items(), old items)
+
+    front.push(Frozen.of(item))
+  }
+
+  LinkedQueue.with_front(front, size)
+}
+
+fn LinkedQueue.with_front(take front: Stack<T>, size: Size) -> LinkedQueue<T> {
+  proved require size == front.items().size
+  claim identical(result.items(), (old front).items())
+
+  leftovers = Leftovers<T> { old_front: Stack.new(), skipped: Stack.new() }
+  LinkedQueue {
+    parts: Parts { front, rotation: none, back: Stack.new(), back_size: 0, leftovers },
+    size,
+  }
+}
+
+pub fn LinkedQueue.is_empty(self) -> Bool {
+  claim result == (@items().size == 0)
+
+  @size == 0
+}
+
+// The oldest item, or none if the queue is empty.
+pub fn LinkedQueue.peek(self) -> read T? {
+  claim identical(result, @items().first())
+  claim does_bounded_work()
+  claim never panics
+  claim never allocates
+
+  @parts.front.peek()
+}
+
+pub fn LinkedQueue.push(take self, take item: T) -> LinkedQueue<T> {
+  claim identical(result.items(), (old self).items() + [old item])
+  claim does_bounded_work()
+  claim never panics except [LinkedQueue.push]  // Its own two counts would overflow at 2^56 items.
+
+  @parts.back.push(Frozen.of(item))
+  @parts.back_size += 1
+  @size += 1
+  @parts.rotate(@size)
+  self
+}
+
+pub fn LinkedQueue.pop(take self) -> (Frozen<T>, LinkedQueue<T>)? {
+  claim if result is some((oldest, rest)) {
+    identical([oldest.value] + rest.items(), (old self).items())
+  } else {
+    (old self).items().size == 0
+  }
+
+  claim does_bounded_work()
+  claim never panics
+
+  item = try @parts.front.pop()
+  if edit @parts.rotation is some(rotation) { rotation.skip_oldest() }
+  @size -= 1
+  @parts.rotate(@size)
+  (item, self)
+}
+
+// A borrow of each item, oldest first.
+pub fn LinkedQueue.in_order(self) -> List<read T> {
+  claim identical(result, @items())
+  claim terminates
+  claim never panics
+
+  var list = List<read T>()
+  list.reserve(@size)
+  @parts.front.lend_top_first(edit list)
+  if @parts.rotation is some(rotation) { rotation.lend_items(edit list) }
+  @parts.back.lend_bottom_first(edit list)
+  list
+}
+
+// Starts a rotation if one is due, and advances the one that's under way.
+fn Parts.rotate(edit self, size: Size) {
+  proved require size == @items().size and @is_on_schedule(calls_behind: 1)
+  claim identical(@items(), (old self).items())
+  claim @is_on_schedule(calls_behind: 0)
+
+  front_size = size - @back_size
+  if @back_size > front_size {
+    @rotation = Rotation.new(@front, front_size, replace(edit @back, Stack.new()))
+    @back_size = 0
+  }
+
+  edit rotation = @rotation else return @leftovers.free_some()
+  rotation.step()
+  rotation.step()
+  if rotation.is_finished() {
+    (new_front, skipped) = rotation.into_stacks()
+    @rotation = none
+    @leftovers = Leftovers { old_front: replace(edit @front, new_front), skipped }
+  }
+}
+
+fn Leftovers.free_some(edit self) {
+  _ = @old_front.pop()
+  _ = @skipped.pop()
+}
+
+spec fn Parts.items(self) -> [T] {
+  older = if @rotation is some(rotation) { rotation.items() } else { @front.items() }
+  older + @back.items().reversed()
+}
+
+// Whether the rotation will finish in time. A push or a pop leaves it one call behind, until
+// `rotate` catches up.
+spec fn Parts.is_on_schedule(self, calls_behind: Int) -> Bool {
+  // How many more calls can be made before the back holds more than half of the items.
+  slack = @items().size - 2 * @back_size
+  if @back_size != @back.items().size { return false }
+  rotation = @rotation else return slack + calls_behind >= 0
+
+  identical(@front.items().first_items(rotation.pending), rotation.pending_items())
+    and @front.items().size <= rotation.items().size
+    // The front won't run out first.
+    and rotation.pending + calls_behind >= max(rotation.reversals_left(), 1)
+    // Nor will the next rotation be due.
+    and slack + calls_behind >= max(rotation.reversals_left() + rotation.pending, calls_behind)
+}

@@ -1,0 +1,65 @@
+// A queue, beside the plain list that it should behave like.
+type Version { queue: LinkedQueue<Int>, model: List<Int> }
+
+fn Version.new() -> Version { Version { queue: LinkedQueue.new(), model: [] } }
+
+fn Version.pushed(self, item: Int) -> Version {
+  Version { queue: @queue.push(item), model: @model + [item] }
+}
+
+fn Version.popped(self) -> Version {
+  (item, rest) = @queue.pop() else {
+    expect @model.is_empty()
+    return self
+  }
+
+  expect @model.first() == item.value
+  Version { queue: rest, model: @model[1..] }
+}
+
+fn Version.expect_agreement(self) {
+  expect @queue.size == @model.size
+  expect @queue.is_empty() == @model.is_empty()
+  expect @queue.peek() == @model.first()
+  expect drained(@queue) == @model
+  expect @queue.in_order().map(item => Int(item)) == @model
+
+  // Leftovers are gone before the next rotation makes more, and an empty queue keeps no items
+  // alive.
+  if @queue.parts.rotation is not none or @queue.is_empty() {
+    leftovers = @queue.parts.leftovers
+    expect leftovers.old_front.is_empty() and leftovers.skipped.is_empty()
+  }
+}
+
+fn drained(take queue: LinkedQueue<Int>) -> List<Int> {
+  var items = List<Int>()
+  while queue.pop() is some((item, rest)) {
+    items.push(item)
+    queue = rest
+  }
+
+  items
+}
+
+// Each version is checked after all of its descendants have been made.
+fn explore(version: Version, calls_left: Int) {
+  if calls_left > 0 {
+    explore(version.pushed(calls_left), calls_left - 1)
+    explore(version.popped(), calls_left - 1)
+  }
+
+  version.expect_agreement()
+}
+
+test "every sequence of up to 13 pushes and pops agrees with a list" { explore(Version.new(), 13) }
+
+// Each call is a push if it's true, so these go through longer rotations.
+test "a long sequence agrees with a list" (size: u8, calls: List<Bool>) {
+  var version = Version.new()
+  for item in 0..Int(size) { version = version.pushed(-item) }
+  for at, is_push in calls {
+    version = if is_push { version.pushed(at) } else { version.popped() }
+    version.expect_agreement()
+  }
+}
