@@ -1,0 +1,75 @@
+// A tray holds a version's newest items in the version itself, so that most pushes allocate nothing
+// but their item, whether or not another version shares the queue.
+//
+// It's a variant because an array of optionals measured a tenth slower in a search, which copies
+// and drops a tray at every step.
+
+// Each item has a Frozen of its own, so that it can be shared even when a T can't be copied.
+pub type Item<T: Owned> = Frozen<T>
+
+// The item that doesn't fit in a tray makes a batch with those that did.
+pub const batch_size = 8
+
+// Its items are newest first.
+pub type Batch<T: Owned> = [Item<T>; batch_size]
+
+// Its items are oldest first.
+pub type Tray<T: Owned> =
+  | empty
+  | one(Item<T>)
+  | two(Item<T>, Item<T>)
+  | three(Item<T>, Item<T>, Item<T>)
+  | four(Item<T>, Item<T>, Item<T>, Item<T>)
+  | five(Item<T>, Item<T>, Item<T>, Item<T>, Item<T>)
+  | six(Item<T>, Item<T>, Item<T>, Item<T>, Item<T>, Item<T>)
+  | seven(Item<T>, Item<T>, Item<T>, Item<T>, Item<T>, Item<T>, Item<T>)
+
+// Adds an item. If the tray was full, this empties it and returns the batch.
+pub inline fn Tray.add(edit self, take item: Item<T>) -> Batch<T>? {
+  self = match replace(edit self, :empty) {
+    :empty => :one(item)
+    :one(a) => :two(a, item)
+    :two(a, b) => :three(a, b, item)
+    :three(a, b, c) => :four(a, b, c, item)
+    :four(a, b, c, d) => :five(a, b, c, d, item)
+    :five(a, b, c, d, e) => :six(a, b, c, d, e, item)
+    :six(a, b, c, d, e, f) => :seven(a, b, c, d, e, f, item)
+    :seven(a, b, c, d, e, f, g) => return [item, g, f, e, d, c, b, a]
+  }
+
+  none
+}
+
+pub fn Tray.oldest(self) -> read Item<T>? {
+  match self {
+    :empty => none
+    :one(a) | :two(a, _) | :three(a, _, _) | :four(a, _, _, _) => a
+    :five(a, _, _, _, _) | :six(a, _, _, _, _, _) | :seven(a, _, _, _, _, _, _) => a
+  }
+}
+
+pub fn Tray.remove_oldest(edit self) {
+  self = match replace(edit self, :empty) {
+    :empty | :one(_) => :empty
+    :two(_, b) => :one(b)
+    :three(_, b, c) => :two(b, c)
+    :four(_, b, c, d) => :three(b, c, d)
+    :five(_, b, c, d, e) => :four(b, c, d, e)
+    :six(_, b, c, d, e, f) => :five(b, c, d, e, f)
+    :seven(_, b, c, d, e, f, g) => :six(b, c, d, e, f, g)
+  }
+}
+
+// A borrow of each item, oldest first.
+pub fn Tray.in_order(self) -> List<read T> {
+  match self {
+    :empty => []
+    :one(a) => [a.value]
+    :two(a, b) => [a.value, b.value]
+    :three(a, b, c) => [a.value, b.value, c.value]
+    :four(a, b, c, d) => [a.value, b.value, c.value, d.value]
+    :five(a, b, c, d, e) => [a.value, b.value, c.value, d.value, e.value]
+    :six(a, b, c, d, e, f) => [a.value, b.value, c.value, d.value, e.value, f.value]
+    :seven(a, b, c, d, e, f, g) => [a.value, b.value, c.value, d.value, e.value, f.value, g.value]
+  }
+}

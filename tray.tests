@@ -1,0 +1,24 @@
+fn tray_of(size: Int) -> Tray<Int> {
+  var tray: Tray<Int> = :empty
+  for item in 0..size { expect tray.add(Frozen.of(item)) is none }
+  tray
+}
+
+test "items leave a tray oldest first" {
+  size = each(0..batch_size)
+  var tray = tray_of(size)
+  for oldest in 0..size {
+    expect tray.in_order().map(item => Int(item)) == List.filled_by(size - oldest, i => oldest + i)
+    expect tray.oldest()?.value == oldest
+    tray.remove_oldest()
+  }
+
+  expect tray is :empty and tray.oldest() is none and tray.in_order().is_empty()
+}
+
+test "the item that doesn't fit makes a batch" {
+  var tray = tray_of(7)
+  batch = try tray.add(Frozen.of(7))
+  expect batch.map(item => item.value) == [7, 6, 5, 4, 3, 2, 1, 0]
+  expect tray is :empty
+}
