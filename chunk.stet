@@ -1,0 +1,71 @@
+// Batches of items collect in a pile, which copies share as they do a linked stack. A pile then
+// becomes a chunk, which can be read in any order. No item is moved or copied on the way.
+import ./tray { Batch, Item, batch_size }
+
+// This bounds the work of making a chunk. Doubling it saved 1% of the benchmark's time, and would
+// double that of the slowest call.
+pub const most_batches = 32
+
+type Link<T: Owned> { batch: Batch<T>, older: Frozen<Link<T>>? }
+
+pub type Pile<T: Owned> { newest: Frozen<Link<T>>?, pub readonly batch_count: Size }
+
+// Its links are newest first, so that dropping them in order doesn't recurse.
+pub type Chunk<T: Owned> { links: List<Frozen<Link<T>>> }
+
+pub fn Pile.new() -> Pile<T> { Pile { newest: none, batch_count: 0 } }
+
+pub inline fn Pile.add(edit self, take batch: Batch<T>) {
+  @newest = Frozen.of(Link { batch, older: @newest.take() })
+  @batch_count += 1
+}
+
+// A borrow of each batch, newest first.
+pub fn Pile.batches(self) -> List<read Batch<T>> {
+  var batches = List<read Batch<T>>()
+  batches.reserve_exact(@batch_count)
+
+  var rest: read Frozen<Link<T>> = @newest else return batches
+  loop {
+    batches.push(rest.batch)
+    rest = rest.older else return batches
+  }
+}
+
+pub fn Chunk.of(pile: Pile<T>) -> Chunk<T> {
+  var links = List<Frozen<Link<T>>>()
+  links.reserve_exact(pile.batch_count)
+
+  var rest: read Frozen<Link<T>> = pile.newest else return Chunk { links }
+  loop {
+    links.push(rest)
+    rest = rest.older else return Chunk { links }
+  }
+}
+
+pub fn Chunk.size(self) -> Size { @links.size * batch_size }
+
+// The item that has `newer` items after it.
+pub inline fn Chunk.item(self, newer: Size) -> read Item<T> {
+  @links[newer / batch_size].batch[newer % batch_size]
+}
+
+// Folds the newest `count` items, oldest first.
+pub fn Chunk.fold<T: Owned, A, E>(
+  self,
+  count: Size,
+  take initial: A,
+  combine: fn(take A, T) -> A fails E,
+) -> A fails E {
+  var folded = initial
+  whole_batches = count / batch_size
+  for newer in reverse whole_batches * batch_size..count {
+    folded = combine(folded, @item(newer).value)
+  }
+
+  for link in reverse @links[..whole_batches] {
+    for item in reverse link.batch { folded = combine(folded, item.value) }
+  }
+
+  folded
+}
