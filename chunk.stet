@@ -1,6 +1,6 @@
 // Batches of items collect in a pile, which copies share as they do a linked stack. A pile then
 // becomes a chunk, which can be read in any order. No item is moved or copied on the way.
-import ./tray { Batch, Item, batch_size }
+import ./tray { Batch, Item, batch_items, batch_size }
 
 // This bounds the work of making a chunk. Doubling it saved 1% of the benchmark's time, and would
 // double that of the slowest call.
@@ -9,13 +9,34 @@ pub const most_batches = 32
 type Link<T: Owned> { batch: Batch<T>, older: Frozen<Link<T>>? }
 
 pub type Pile<T: Owned> { newest: Frozen<Link<T>>?, pub readonly batch_count: Size }
+  tested claim @items().size == @batch_count * batch_size
+  tested claim @batch_count <= most_batches
 
 // Its links are newest first, so that dropping them in order doesn't recurse.
 pub type Chunk<T: Owned> { links: List<Frozen<Link<T>>> }
+  tested claim 1 <= @links.size <= most_batches
+
+// These are the lists that a pile and a chunk stand for, oldest first.
+
+pub spec fn Pile.items(self) -> [T] { linked_items(@newest) }
+
+pub spec fn Chunk.items(self) -> [T] { listed_items(@links) }
+
+spec fn linked_items<T: Owned>(newest: Frozen<Link<T>>?) -> [T] {
+  link = newest else return []
+  linked_items(link.older) + batch_items(link.batch)
+}
+
+spec fn listed_items<T: Owned>(links: [Frozen<Link<T>>]) -> [T] {
+  oldest = links.last() else return []
+  batch_items(oldest.batch) + listed_items(links[..links.size - 1])
+}
 
 pub fn Pile.new() -> Pile<T> { Pile { newest: none, batch_count: 0 } }
 
 pub inline fn Pile.add(edit self, take batch: Batch<T>) {
+  proved require @batch_count < most_batches
+
   @newest = Frozen.of(Link { batch, older: @newest.take() })
   @batch_count += 1
 }
@@ -33,6 +54,8 @@ pub fn Pile.batches(self) -> List<read Batch<T>> {
 }
 
 pub fn Chunk.of(pile: Pile<T>) -> Chunk<T> {
+  proved require pile.batch_count > 0
+
   var links = List<Frozen<Link<T>>>()
   links.reserve_exact(pile.batch_count)
 

@@ -2,6 +2,8 @@ import ./tray { Tray }
 
 // Its items count up from 0.
 fn pile_of(batch_count: Int) -> Pile<Int> {
+  require batch_count <= most_batches
+
   var pile = Pile<Int>.new(), tray: Tray<Int> = :empty
   for item in 0..batch_count * batch_size {
     if tray.add(Frozen.of(item)) is some(batch) { pile.add(batch) }

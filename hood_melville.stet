@@ -36,49 +36,9 @@ pub spec fn does_bounded_work() -> Bool {
 pub fn LinkedQueue.new() -> LinkedQueue<T> {
   claim result.items().size == 0
 
-  LinkedQueue.with_front(Stack.new(), 0)
-}
-
-// A queue of these items, whose first is the oldest.
-pub fn LinkedQueue.of(take items: List<T>) -> LinkedQueue<T> {
-  claim identical(result.items(), old items)
-
-  size = items.size
-  var front = Stack<T>.new()
-  while items.pop() is some(item) {
-    invariant identical(items + front.items(), old items)
-
-    front.push(Frozen.of(item))
-  }
-
-  LinkedQueue.with_front(front, size)
-}
-
-fn LinkedQueue.with_front(take front: Stack<T>, size: Size) -> LinkedQueue<T> {
-  proved require size == front.items().size
-  claim identical(result.items(), (old front).items())
-
   leftovers = Leftovers<T> { old_front: Stack.new(), skipped: Stack.new() }
-  LinkedQueue {
-    parts: Parts { front, rotation: none, back: Stack.new(), back_size: 0, leftovers },
-    size,
-  }
-}
-
-pub fn LinkedQueue.is_empty(self) -> Bool {
-  claim result == (@items().size == 0)
-
-  @size == 0
-}
-
-// The oldest item, or none if the queue is empty.
-pub fn LinkedQueue.peek(self) -> read T? {
-  claim identical(result, @items().first())
-  claim does_bounded_work()
-  claim never panics
-  claim never allocates
-
-  @parts.front.peek()
+  parts = Parts { front: Stack.new(), rotation: none, back: Stack.new(), back_size: 0, leftovers }
+  LinkedQueue { parts, size: 0 }
 }
 
 pub fn LinkedQueue.push(take self, take item: T) -> LinkedQueue<T> {

@@ -19,14 +19,12 @@ fn Version.popped(self) -> Version {
 
 fn Version.expect_agreement(self) {
   expect @queue.size == @model.size
-  expect @queue.is_empty() == @model.is_empty()
-  expect @queue.peek() == @model.first()
   expect drained(@queue) == @model
   expect @queue.in_order().map(item => Int(item)) == @model
 
   // Leftovers are gone before the next rotation makes more, and an empty queue keeps no items
   // alive.
-  if @queue.parts.rotation is not none or @queue.is_empty() {
+  if @queue.parts.rotation is not none or @queue.size == 0 {
     leftovers = @queue.parts.leftovers
     expect leftovers.old_front.is_empty() and leftovers.skipped.is_empty()
   }

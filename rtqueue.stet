@@ -7,89 +7,208 @@ pub module
 
 must only panic explicitly
 
-import ./hood_melville { LinkedQueue, does_bounded_work }
+import hint
+import ./chunk { Chunk, Pile, most_batches }
+import ./hood_melville { LinkedQueue }
+import ./tray { Item, Tray, batch_size }
 
-pub type Queue<T: Owned> { linked: LinkedQueue<T>, pub readonly size: Size }
-  claim @size == @linked.items().size
+pub type Queue<T: Owned> { parts: Parts<T>, pub readonly size: Size }
+  tested claim @size == @parts.items().size
+  tested claim @parts.is_settled()
+
+// A rotation costs far more than the rest of a call, so it moves whole chunks of items, and few
+// calls have to advance it. An item passes through these parts from right to left:
+//
+//     chunks.front      chunks.waiting      pile                  tray
+//     is popped from    rotates             fills up to a chunk   fills up to a batch
+//
+// In a short queue, the pile becomes the front before it's full. With no chunks the pile is empty,
+// and items are popped from the tray.
+type Parts<T: Owned> {
+  chunks: Frozen<Chunks<T>>?,
+
+  // How many of the front chunk's items come after the next to be popped, or 0 with no chunks. A
+  // pop counts this down and leaves the chunk as it is, since other versions may share it.
+  behind_oldest: Size,
+  pile: Pile<T>,
+  tray: Tray<T>,
+}
+
+// These share a Frozen so that copying a version raises one count for all of them.
+type Chunks<T: Owned> { front: Frozen<Chunk<T>>, waiting: LinkedQueue<Chunk<T>> }
 
 // The plain list that a version stands for, oldest first. The claims are written in terms of it.
-pub spec fn Queue.items(self) -> [T] { @linked.items() }
+pub spec fn Queue.items(self) -> [T] { @parts.items() }
+
+// A call makes at most one chunk and advances the rotation by one call's worth. It walks nothing
+// but the pile that becomes that chunk.
+spec fn does_bounded_work() -> Bool {
+  Chunk.of.calls.size <= 1
+    and hood_melville.does_bounded_work()
+    and Pile.batches never called
+    and Chunk.fold never called
+}
 
 // An empty queue.
 pub fn Queue.new() -> Queue<T> {
-  claim result.items().size == 0
+  tested claim result.items().size == 0
 
-  Queue { linked: LinkedQueue.new(), size: 0 }
+  Queue { parts: Parts { chunks: none, behind_oldest: 0, pile: Pile.new(), tray: :empty }, size: 0 }
 }
 
 // A queue of these items, whose first is the oldest.
 pub fn Queue.of(take items: List<T>) -> Queue<T> {
-  claim identical(result.items(), old items)
+  tested claim identical(result.items(), old items)
 
-  size = items.size
-  Queue { linked: LinkedQueue.of(items), size }
+  var queue = Queue<T>.new()
+  for item in take items { queue = queue.push(item) }
+  queue
 }
 
 pub fn Queue.is_empty(self) -> Bool {
-  claim result == (@items().size == 0)
+  tested claim result == (@items().size == 0)
 
   @size == 0
 }
 
 // The oldest item, or none if the queue is empty.
-pub fn Queue.peek(self) -> read T? {
-  claim identical(result, @items().first())
-  claim does_bounded_work()
-  claim never panics
+pub inline fn Queue.peek(self) -> read T? {
+  tested claim identical(result, @items().first())
+  tested claim does_bounded_work()
+  tested claim never panics
   claim never allocates
 
-  @linked.peek()
+  (try @parts.oldest()).value
 }
 
 // Returns a version that has `item` at the back. A caller that goes on using the old version keeps
-// it, since `take` then gets a copy. One that doesn't lets its cells be reused.
-pub fn Queue.push(take self, take item: T) -> Queue<T> {
-  claim identical(result.items(), (old self).items() + [old item])
-  claim does_bounded_work()
-  claim never panics except [LinkedQueue.push]  // Its counts would overflow at 2^56 items.
+// it, since `take` then gets a copy. One that doesn't lets its parts be reused.
+pub inline fn Queue.push(take self, take item: T) -> Queue<T> {
+  tested claim identical(result.items(), (old self).items() + [old item])
+  tested claim does_bounded_work()
 
-  @linked = @linked.push(item)
-  @size = @linked.size
+  // Their counts would overflow at 2^56.
+  tested claim never panics except [Queue.push, LinkedQueue.push]
+
+  @size += 1
+  if @parts.tray.add(Frozen.of(item)) is some(batch) {
+    @parts.pile.add(batch)
+    if @parts.pile.batch_count == most_batches or @parts.chunks is none {
+      hint.cold_path()
+      @parts = @parts.with_pile_as_chunk()
+    }
+  }
+
   self
 }
 
 // Returns the oldest item and a version without it, or none if the queue is empty. The item is
 // Frozen because other versions may still hold it.
-pub fn Queue.pop(take self) -> (Frozen<T>, Queue<T>)? {
-  claim if result is some((oldest, rest)) {
+pub inline fn Queue.pop(take self) -> (Frozen<T>, Queue<T>)? {
+  tested claim if result is some((oldest, rest)) {
     identical([oldest.value] + rest.items(), (old self).items())
   } else {
     (old self).items().size == 0
   }
 
-  claim does_bounded_work()
-  claim never panics
+  tested claim does_bounded_work()
+  tested claim never panics
 
-  (item, linked) = try @linked.pop()
-  size = linked.size
-  (item, Queue { linked, size })
+  item: Frozen<T> = try @parts.oldest()
+  @size -= 1
+  if @parts.behind_oldest > 0 {
+    @parts.behind_oldest -= 1
+  } else {
+    hint.cold_path()
+    @parts = @parts.without_oldest()
+  }
+
+  (item, self)
 }
 
 // Calls `combine` with the result so far and each item, oldest first. If it fails, the fold stops
-// and passes the failure on. This takes linear time, and makes a temporary list of borrows.
+// and passes the failure on. This takes linear time.
 pub fn Queue.fold<T: Owned, A, E>(self, take initial: A, combine: fn(take A, T) -> A fails E) -> A
     fails E {
   var folded = initial
-  for item in @linked.in_order() { folded = combine(folded, item) }
+  if @parts.chunks is some(chunks) {
+    folded = chunks.front.fold(@parts.behind_oldest + 1, folded, combine)
+    for chunk in chunks.waiting.in_order() { folded = chunk.fold(chunk.size(), folded, combine) }
+  }
+
+  for batch in reverse @parts.pile.batches() {
+    for item in reverse batch { folded = combine(folded, item.value) }
+  }
+
+  for item in @parts.tray.in_order() { folded = combine(folded, item) }
   folded
 }
 
 // A copy of each item, oldest first.
 pub fn Queue.to_list<T: Owned + Copy>(self) -> List<T> {
-  claim identical(result, @items())
+  tested claim identical(result, @items())
 
   @fold(List<T>(), (take list, item) => {
     list.push(item)
     list
   })
+}
+
+inline fn Parts.oldest(self) -> read Item<T>? {
+  if @chunks is some(chunks) { return chunks.front.item(@behind_oldest) }
+
+  hint.cold_path()
+  @tray.oldest()
+}
+
+// The next two take their Parts by value. Editing it would keep a caller's queue out of registers.
+
+fn Parts.with_pile_as_chunk(take self) -> Parts<T> {
+  proved require @pile.batch_count > 0
+
+  hint.no_inline()
+
+  chunk = Chunk.of(replace(edit @pile, Pile.new()))
+  if @chunks.take() is some(chunks) {
+    Chunks { front, waiting } = chunks.into_owned()
+    @chunks = Frozen.of(Chunks { front, waiting: waiting.push(chunk) })
+  } else {
+    @behind_oldest = chunk.size() - 1
+    @chunks = Frozen.of(Chunks { front: Frozen.of(chunk), waiting: LinkedQueue.new() })
+  }
+
+  self
+}
+
+// Removes an item that's in the tray, or is the last in the front chunk.
+fn Parts.without_oldest(take self) -> Parts<T> {
+  hint.no_inline()
+
+  chunks = @chunks.take() else {
+    @tray.remove_oldest()
+    return self
+  }
+
+  if chunks.into_owned().waiting.pop() is some((front, waiting)) {
+    @behind_oldest = front.size() - 1
+    @chunks = Frozen.of(Chunks { front, waiting })
+  } else if @pile.batch_count > 0 {
+    return @with_pile_as_chunk()
+  }
+
+  self
+}
+
+spec fn Parts.items(self) -> [T] {
+  newer = @pile.items() + @tray.items()
+  chunks = @chunks else return newer
+  chunks.front.items().last_items(@behind_oldest + 1)
+    + chunks.waiting.items().flat_map(chunk => chunk.items())
+    + newer
+}
+
+// Whether the oldest item is where `oldest` looks for it, and the pile has room.
+spec fn Parts.is_settled(self) -> Bool {
+  chunks = @chunks else return @behind_oldest == 0 and @pile.batch_count == 0
+  @behind_oldest < chunks.front.items().size and @pile.batch_count < most_batches
 }

@@ -24,6 +24,12 @@ fn Version.expect_agreement(self) {
   expect drained(@queue) == @model
   expect @queue.fold(List<Int>(), (visited, item) => visited + [item]) == @model
   expect @queue.to_list() == @model
+
+  // An empty queue keeps no items alive.
+  if @queue.is_empty() {
+    Parts { chunks, pile, tray, .. } = @queue.parts
+    expect chunks is none and pile.batches().is_empty() and tray is :empty
+  }
 }
 
 fn drained(take queue: Queue<Int>) -> List<Int> {
@@ -70,6 +76,36 @@ test "so does every sequence of up to 9, on a queue that was made from a list" {
   explore(Version { queue: Queue.of(items), model: items }, 9)
 }
 
+const chunk_size = most_batches * batch_size
+
+// The first batch becomes the front, so a queue of this size has just added a chunk behind it.
+fn size_with(waiting_chunks: Int) -> Int { batch_size + waiting_chunks * chunk_size }
+
+fn version_of(size: Int, popped: Int) -> Version {
+  var queue = Queue.of(List.filled_by(size, i => 100 + i))
+  for _ in 0..popped { queue = (queue.pop() else panic("too few items")).1 }
+  Version { queue, model: List.filled_by(size - popped, i => 100 + popped + i) }
+}
+
+test "so does every sequence of up to 4, where a chunk is about to fill and the front to run out" {
+  chunks = each(1..=4)
+  chunks_popped = each(0, chunks - 1)
+  explore(version_of(size_with(chunks) - 2, size_with(chunks_popped) - 2), 4)
+}
+
+test "a queue agrees with a list at every size, on the way up and on the way down" {
+  var version = Version.new()
+  for item in 0..size_with(2) + 20 {
+    version = version.pushed(item)
+    version.expect_agreement()
+  }
+
+  while not version.model.is_empty() {
+    version = version.popped()
+    version.expect_agreement()
+  }
+}
+
 // A run of calls on an earlier version, which `versions_back` picks.
 type Branch { versions_back: u8, calls: List<Call> }
 type Call = push(RunLength) | pop(RunLength)
@@ -95,7 +131,44 @@ test "a tree of versions agrees with a tree of lists" (branches: List<Branch>) {
   for version in versions { version.expect_agreement() }
 }
 
-// With no other version alive, the queue relinks its cells instead of copying them.
+// A queue of the numbers in `first..end`, which is a model that's cheap enough for long runs.
+type Counting { queue: Queue<Int>, first: Int = 0, end: Int = 0 }
+
+fn Counting.after(take self, call: Call, scale: Int) -> Counting {
+  match call {
+    :push(count) => for _ in 0..count * scale {
+      @queue = @queue.push(@end)
+      @end += 1
+    }
+    :pop(count) => for _ in 0..min(count * scale, @end - @first) {
+      expect @queue.peek() == @first
+      (item, rest) = @queue.pop() else panic("an item was lost")
+      expect item.value == @first
+      @queue = rest
+      @first += 1
+    }
+  }
+
+  self
+}
+
+// The scale is odd, so that runs end anywhere in a batch.
+test "a tree of versions that spans many chunks agrees with its model" (branches: [Branch; 4]) {
+  var versions: List<Counting> = [Counting { queue: Queue.new() }]
+  for branch in branches {
+    var version = versions[versions.size - 1 - Int(branch.versions_back) % versions.size]
+    for call in branch.calls.first_items(6) {
+      version = version.after(call, scale: 37)
+      versions.push(version)
+    }
+  }
+
+  for Counting { queue, first, end } in versions {
+    Version { queue, model: List.filled_by(end - first, i => first + i) }.expect_agreement()
+  }
+}
+
+// With no other version alive, the queue reuses its parts instead of copying them.
 test "a queue that has no other versions agrees with a list" (calls: List<Call>) {
   var queue = Queue<Int>.new(), pushed = 0, popped = 0
   for call in calls {
@@ -148,6 +221,16 @@ test "folding an empty queue gives the initial value" {
   expect Queue<Int>.new().fold(7, (_, item) => item) == 7
 }
 
+test "a fold's result may borrow from the items" {
+  queue = Queue.of(List.filled_by<Text>(size_with(1) + 10, i => "note {i}"))
+  none_yet: Str = ""
+  expect queue.fold(none_yet, (longest, item) => if item.size > longest.size {
+    item[..]
+  } else {
+    longest
+  }) == "note 100"
+}
+
 data TooLarge { item: Int }
 
 test "a fold stops at its closure's first failure" {
@@ -159,4 +242,17 @@ test "a fold stops at its closure's first failure" {
   }) fails TooLarge { item: 8 }
 
   expect visited == [1, 8]
+}
+
+test "it stops wherever that item is kept" {
+  // These are in the front, a waiting chunk, the pile and the tray.
+  limit = each(3, 100, size_with(1) + 3, size_with(1) + 9)
+  var calls = 0
+  expect Queue.of(List.filled_by(size_with(1) + 12, i => i)).fold(0, (sum, item) => {
+    calls += 1
+    if item >= limit { fail TooLarge { item } }
+    sum + item
+  }) fails TooLarge { item: limit }
+
+  expect calls == limit + 1
 }

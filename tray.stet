@@ -24,6 +24,25 @@ pub type Tray<T: Owned> =
   | six(Item<T>, Item<T>, Item<T>, Item<T>, Item<T>, Item<T>)
   | seven(Item<T>, Item<T>, Item<T>, Item<T>, Item<T>, Item<T>, Item<T>)
 
+// The list that a tray stands for, oldest first.
+pub spec fn Tray.items(self) -> [T] {
+  match self {
+    :empty => []
+    :one(a) => [a.value]
+    :two(a, b) => [a.value, b.value]
+    :three(a, b, c) => [a.value, b.value, c.value]
+    :four(a, b, c, d) => [a.value, b.value, c.value, d.value]
+    :five(a, b, c, d, e) => [a.value, b.value, c.value, d.value, e.value]
+    :six(a, b, c, d, e, f) => [a.value, b.value, c.value, d.value, e.value, f.value]
+    :seven(a, b, c, d, e, f, g) => [a.value, b.value, c.value, d.value, e.value, f.value, g.value]
+  }
+}
+
+// The list that a batch stands for, oldest first.
+pub spec fn batch_items<T: Owned>(batch: Batch<T>) -> [T] {
+  batch.map(item => item.value).reversed()
+}
+
 // Adds an item. If the tray was full, this empties it and returns the batch.
 pub inline fn Tray.add(edit self, take item: Item<T>) -> Batch<T>? {
   self = match replace(edit self, :empty) {

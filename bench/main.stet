@@ -61,9 +61,10 @@ fn report(name: Str, size: Size, workload: fn() -> Int) {
 }
 
 fn main() {
-  // The next push to a queue of 2^k - 2 items starts a rotation. That's the call which takes an
-  // amortized queue linear time, each time that the version is reused.
-  for size in [14, 1022, 1_048_574] {
+  // The next push to a queue of 256 * (2^k - 1) + 7 items makes a chunk and starts a rotation.
+  // That's the call which takes an amortized queue linear time, each time that the version is
+  // reused.
+  for size in [1, 14, 775, 1_048_327] {
     queue = pushed(size)
     report("fill and drain, per call", size, () => fill_and_drain(size))
     report("push and pop, per call", size, () => turn_over(queue))

@@ -3,8 +3,9 @@
 import parallel
 import rtqueue { Queue }
 
-// The next push to a queue of 2^k - 2 items starts a rotation of all of them.
-const rotation_due = (1 << 21) - 2
+// The first 8 items become the front, and each 256 after them a chunk. The next push to this many
+// adds chunk number 2^k - 1, which starts a rotation of all of them.
+const rotation_due = 8 + 256 * ((1 << 13) - 1) - 1
 const reuses = 100_000
 
 fn check(holds: Bool, what: Str) {
@@ -46,7 +47,7 @@ fn main() {
     versions.push(queue)
   }
 
-  // The versions share most of their cells, and several cores work on them at once.
+  // The versions share most of their items, and several cores work on them at once.
   _ = parallel.map(versions, version => {
     check_reuse(version)
     check_drain(version, version.size)
@@ -54,7 +55,7 @@ fn main() {
 
   for at, size in sizes { check_fold(versions[at], 0, size) }
 
-  // This frees millions of linked cells in one go.
+  // This frees millions of items in one go.
   queue = Queue.new()
   versions.clear()
   check_fold(queue.push(7), 7, 1)
