@@ -13,9 +13,9 @@ pub fn branch(version: Queue<Text>, take item: Text) -> (Queue<Text>, Queue<Text
   (version.push(item), version.pop().map(popped => popped.1))
 }
 
-// Popping until nothing is left gives the items that a fold visits, in the same order.
-pub fn pops_match_fold(version: Queue<Text>) -> Bool {
-  claim result
+// Popping until nothing is left gives all of the items, oldest first.
+pub fn popped_items(version: Queue<Text>) -> List<Text> {
+  claim result == version.items()
 
   var queue = version, popped = List<Text>()
   while queue.pop() is some((item, rest)) {
@@ -25,11 +25,26 @@ pub fn pops_match_fold(version: Queue<Text>) -> Bool {
     queue = rest
   }
 
-  popped == version.to_list()
+  popped
+}
+
+pub fn pops_round_trip(items: List<Text>) -> Bool {
+  claim result
+
+  popped_items(Queue.of(items)) == items
+}
+
+// The next two rest on to_list's claim, which is only tested.
+
+// A fold visits the items that popping gives, in the same order.
+pub fn pops_match_fold(version: Queue<Text>) -> Bool {
+  tested claim result
+
+  popped_items(version) == version.to_list()
 }
 
 pub fn list_round_trip(items: List<Text>) -> Bool {
-  claim result
+  tested claim result
 
   Queue.of(items).to_list() == items
 }

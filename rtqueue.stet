@@ -13,8 +13,8 @@ import ./hood_melville { LinkedQueue }
 import ./tray { Item, Tray, batch_size }
 
 pub type Queue<T: Owned> { parts: Parts<T>, pub readonly size: Size }
-  tested claim @size == @parts.items().size
-  tested claim @parts.is_settled()
+  claim @size == @parts.items().size
+  claim @parts.is_settled()
 
 // A rotation costs far more than the rest of a call, so it moves whole chunks of items, and few
 // calls have to advance it. An item passes through these parts from right to left:
@@ -51,14 +51,14 @@ spec fn does_bounded_work() -> Bool {
 
 // An empty queue.
 pub fn Queue.new() -> Queue<T> {
-  tested claim result.items().size == 0
+  claim result.items().size == 0
 
   Queue { parts: Parts { chunks: none, behind_oldest: 0, pile: Pile.new(), tray: :empty }, size: 0 }
 }
 
 // A queue of these items, whose first is the oldest.
 pub fn Queue.of(take items: List<T>) -> Queue<T> {
-  tested claim identical(result.items(), old items)
+  claim identical(result.items(), old items)
 
   var queue = Queue<T>.new()
   for item in take items { queue = queue.push(item) }
@@ -66,16 +66,16 @@ pub fn Queue.of(take items: List<T>) -> Queue<T> {
 }
 
 pub fn Queue.is_empty(self) -> Bool {
-  tested claim result == (@items().size == 0)
+  claim result == (@items().size == 0)
 
   @size == 0
 }
 
 // The oldest item, or none if the queue is empty.
 pub inline fn Queue.peek(self) -> read T? {
-  tested claim identical(result, @items().first())
-  tested claim does_bounded_work()
-  tested claim never panics
+  claim identical(result, @items().first())
+  claim does_bounded_work()
+  claim never panics
   claim never allocates
 
   (try @parts.oldest()).value
@@ -84,11 +84,11 @@ pub inline fn Queue.peek(self) -> read T? {
 // Returns a version that has `item` at the back. A caller that goes on using the old version keeps
 // it, since `take` then gets a copy. One that doesn't lets its parts be reused.
 pub inline fn Queue.push(take self, take item: T) -> Queue<T> {
-  tested claim identical(result.items(), (old self).items() + [old item])
-  tested claim does_bounded_work()
+  claim identical(result.items(), (old self).items() + [old item])
+  claim does_bounded_work()
 
   // Their counts would overflow at 2^56.
-  tested claim never panics except [Queue.push, LinkedQueue.push]
+  claim never panics except [Queue.push, LinkedQueue.push]
 
   @size += 1
   if @parts.tray.add(Frozen.of(item)) is some(batch) {
@@ -105,14 +105,14 @@ pub inline fn Queue.push(take self, take item: T) -> Queue<T> {
 // Returns the oldest item and a version without it, or none if the queue is empty. The item is
 // Frozen because other versions may still hold it.
 pub inline fn Queue.pop(take self) -> (Frozen<T>, Queue<T>)? {
-  tested claim if result is some((oldest, rest)) {
+  claim if result is some((oldest, rest)) {
     identical([oldest.value] + rest.items(), (old self).items())
   } else {
     (old self).items().size == 0
   }
 
-  tested claim does_bounded_work()
-  tested claim never panics
+  claim does_bounded_work()
+  claim never panics
 
   item: Frozen<T> = try @parts.oldest()
   @size -= 1
@@ -155,6 +155,13 @@ pub fn Queue.to_list<T: Owned + Copy>(self) -> List<T> {
 }
 
 inline fn Parts.oldest(self) -> read Item<T>? {
+  proved require @is_settled()
+  claim if result is some(item) {
+    identical(@items().first(), some(item.value))
+  } else {
+    @items().size == 0
+  }
+
   if @chunks is some(chunks) { return chunks.front.item(@behind_oldest) }
 
   hint.cold_path()
@@ -165,6 +172,8 @@ inline fn Parts.oldest(self) -> read Item<T>? {
 
 fn Parts.with_pile_as_chunk(take self) -> Parts<T> {
   proved require @pile.batch_count > 0
+  proved require if @chunks is some(chunks) { @behind_oldest < chunks.front.items().size }
+  claim identical(result.items(), (old self).items()) and result.is_settled()
 
   hint.no_inline()
 
@@ -182,6 +191,9 @@ fn Parts.with_pile_as_chunk(take self) -> Parts<T> {
 
 // Removes an item that's in the tray, or is the last in the front chunk.
 fn Parts.without_oldest(take self) -> Parts<T> {
+  proved require @is_settled() and @behind_oldest == 0 and @items().size > 0
+  claim identical(result.items(), (old self).items()[1..]) and result.is_settled()
+
   hint.no_inline()
 
   chunks = @chunks.take() else {
@@ -202,10 +214,10 @@ fn Parts.without_oldest(take self) -> Parts<T> {
 spec fn Parts.items(self) -> [T] {
   newer = @pile.items() + @tray.items()
   chunks = @chunks else return newer
-  chunks.front.items().last_items(@behind_oldest + 1)
-    + chunks.waiting.items().flat_map(chunk => chunk.items())
-    + newer
+  chunks.front.items().last_items(@behind_oldest + 1) + joined(chunks.waiting.items()) + newer
 }
+
+spec fn joined<T: Owned>(chunks: [Chunk<T>]) -> [T] { chunks.flat_map(chunk => chunk.items()) }
 
 // Whether the oldest item is where `oldest` looks for it, and the pile has room.
 spec fn Parts.is_settled(self) -> Bool {

@@ -40,11 +40,22 @@ pub spec fn Tray.items(self) -> [T] {
 
 // The list that a batch stands for, oldest first.
 pub spec fn batch_items<T: Owned>(batch: Batch<T>) -> [T] {
+  claim result.size == batch_size
+  claim every newer in 0..batch_size {
+    identical(result[batch_size - 1 - newer], batch[newer].value)
+  }
+
   batch.map(item => item.value).reversed()
 }
 
 // Adds an item. If the tray was full, this empties it and returns the batch.
 pub inline fn Tray.add(edit self, take item: Item<T>) -> Batch<T>? {
+  claim if result is some(batch) {
+    identical(batch_items(batch), (old self).items() + [(old item).value]) and @items().size == 0
+  } else {
+    identical(@items(), (old self).items() + [(old item).value])
+  }
+
   self = match replace(edit self, :empty) {
     :empty => :one(item)
     :one(a) => :two(a, item)
@@ -60,6 +71,12 @@ pub inline fn Tray.add(edit self, take item: Item<T>) -> Batch<T>? {
 }
 
 pub fn Tray.oldest(self) -> read Item<T>? {
+  claim if result is some(item) {
+    identical(@items().first(), some(item.value))
+  } else {
+    @items().size == 0
+  }
+
   match self {
     :empty => none
     :one(a) | :two(a, _) | :three(a, _, _) | :four(a, _, _, _) => a
@@ -68,6 +85,8 @@ pub fn Tray.oldest(self) -> read Item<T>? {
 }
 
 pub fn Tray.remove_oldest(edit self) {
+  claim identical(@items(), (old self).items()[min(1, (old self).items().size)..])
+
   self = match replace(edit self, :empty) {
     :empty | :one(_) => :empty
     :two(_, b) => :one(b)
@@ -81,6 +100,8 @@ pub fn Tray.remove_oldest(edit self) {
 
 // A borrow of each item, oldest first.
 pub fn Tray.in_order(self) -> List<read T> {
+  claim identical(result, @items())
+
   match self {
     :empty => []
     :one(a) => [a.value]
