@@ -7,7 +7,6 @@ pub module
 
 must only panic explicitly
 
-import hint
 import ./chunk { Chunk, Pile, most_batches }
 import ./hood_melville { LinkedQueue }
 import ./tray { Item, Tray, batch_size }
@@ -94,7 +93,6 @@ pub inline fn Queue.push(take self, take item: T) -> Queue<T> {
   if @parts.tray.add(Frozen.of(item)) is some(batch) {
     @parts.pile.add(batch)
     if @parts.pile.batch_count == most_batches or @parts.chunks is none {
-      hint.cold_path()
       @parts = @parts.with_pile_as_chunk()
     }
   }
@@ -119,7 +117,6 @@ pub inline fn Queue.pop(take self) -> (Frozen<T>, Queue<T>)? {
   if @parts.behind_oldest > 0 {
     @parts.behind_oldest -= 1
   } else {
-    hint.cold_path()
     @parts = @parts.without_oldest()
   }
 
@@ -164,7 +161,6 @@ inline fn Parts.oldest(self) -> read Item<T>? {
 
   if @chunks is some(chunks) { return chunks.front.item(@behind_oldest) }
 
-  hint.cold_path()
   @tray.oldest()
 }
 
@@ -174,8 +170,6 @@ fn Parts.with_pile_as_chunk(take self) -> Parts<T> {
   proved require @pile.batch_count > 0
   proved require if @chunks is some(chunks) { @behind_oldest < chunks.front.items().size }
   claim identical(result.items(), (old self).items()) and result.is_settled()
-
-  hint.no_inline()
 
   chunk = Chunk.of(replace(edit @pile, Pile.new()))
   if @chunks.take() is some(chunks) {
@@ -193,8 +187,6 @@ fn Parts.with_pile_as_chunk(take self) -> Parts<T> {
 fn Parts.without_oldest(take self) -> Parts<T> {
   proved require @is_settled() and @behind_oldest == 0 and @items().size > 0
   claim identical(result.items(), (old self).items()[1..]) and result.is_settled()
-
-  hint.no_inline()
 
   chunks = @chunks.take() else {
     @tray.remove_oldest()
