@@ -16,7 +16,8 @@
 5. No queue makes a call panic, whether it's empty or has millions of elements.
 
 ## Other rules
-- A popped item may stay in memory for a while, because a rotation or its leftovers still refer to
-  it. Later pushes and pops release it, and an empty queue holds no items.
+- A popped item may stay in memory for a while, because the rest of its chunk of up to 256 is still
+  queued, or a rotation or its leftovers refer to that chunk. Later pushes and pops release it, and
+  an empty queue holds no items.
 - Queues can't be compared with `==`, since equal contents may be at different stages of a rotation.
   Compare their `to_list()`.

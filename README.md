@@ -36,29 +36,41 @@ Items are shared between versions, so they needn't be copyable, except for `to_l
 demo/main.stet is a small backtracking simulator. To try it, run `stet build demo/main.stet -o tmp/demo && tmp/demo`.
 
 ## How it works
-It follows Hood and Melville. Items are popped from one linked stack and pushed on another. When the back grows longer than the front, a rotation starts to build the next front, and each push or pop advances it by two steps. The unfinished rotation is plain data in the version, and rotation.stet describes it.
+It follows Hood and Melville, but rotates chunks of 256 items instead of single ones. A push puts its item in the version itself, until eight make a batch, and 32 batches make a chunk. A pop counts down through the front chunk. So only one call in 256 goes any further, and rtqueue.stet has a diagram.
+
+The chunks in between are popped from one linked stack and pushed on another. When the back grows longer than the front, a rotation starts to build the next front, and each chunk that's pushed or popped advances it by two steps. The unfinished rotation is plain data in the version, and rotation.stet describes it.
 
 ## Speed
-bench/main.stet gave these times on one machine. The largest queue is slower because it doesn't fit in the processor's caches.
+These are from one machine. bench/callers/main.stet runs three callers' work:
 
-| | 14 items | 1,022 items | 1,048,574 items |
-|-|-:|-:|-:|
-| A push or pop, in a steady stream | 23 ns | 26 ns | 130 ns |
-| The same, reusing a version whose rotation is due | 120 ns | 120 ns | 120 ns |
-| A fold, for each item | 2 ns | 3 ns | 50 ns |
+| | Time | Peak memory |
+|-|-:|-:|
+| A sequencer with 10,000 notes: 20 million rounds of a push, a pop and a peek, with snapshots and folds | 0.31 s | 1.3 MB |
+| A simulator with 5,000 events, which searches three ways to depth 15 | 0.56 s | 0.5 MB |
+| A backlog of 5 million integers, which are pushed, folded and popped | 0.10 s | 136 MB |
 
-**Freeing memory isn't covered by the constant bound.** A queue frees what its rotations leave behind a little at a time, so in a steady stream through a million items, the slowest call took 0.2 ms. But dropping a large version frees, there and then, all that no other version holds. Pushes and pops also allocate, so they don't suit a callback that mustn't.
+bench/main.stet times single calls:
+
+| | 1 item | 14 items | 775 items | 1,048,327 items |
+|-|-:|-:|-:|-:|
+| A push or pop, in a steady stream | 6 ns | 6 ns | 5 ns | 7 ns |
+| The same, reusing one version | 12 ns | 13 ns | 220 ns | 250 ns |
+| A fold, for each item | 6 ns | 1 ns | 0.5 ns | 1.5 ns |
+
+The two larger versions are reused at their worst, where every push makes a chunk and starts a rotation. A long queue takes 11 bytes for each item, besides the item's own allocation, which is 16 bytes for an integer.
+
+**Freeing memory isn't covered by the constant bound.** A queue frees its popped items a chunk or two at a time, so in a steady stream through a million items, the slowest call took about 0.1 ms. But dropping a large version frees, there and then, all that no other version holds. Every push allocates, and so do some pops, so they don't suit a callback that mustn't.
 
 ## What's proved
-- Every version behaves like a plain list. `push` adds to its back, `pop` and `peek` give its first item, and they give none only if it's empty. `size`, `is_empty`, `of` and `to_list` agree with that list.
-- On any version, a push, pop or peek adds at most one cell to the linked stacks, moves at most four between them, removes at most three, and never walks one. That each of those takes constant time is only tested.
-- A fold that collects the items gets exactly what popping would give, in the same order, even in mid-rotation. Folds with other closures run the same code, but are only tested.
+- Every version behaves like a plain list. `push` adds to its back, `pop` and `peek` give its first item, and they give none only if it's empty. `size`, `is_empty` and `of` agree with that list.
+- On any version, a push, pop or peek makes at most one chunk, of at most 32 batches. It adds at most one cell to the linked stacks, moves at most four between them, removes at most three, and never walks one. That each of those takes constant time is only tested.
 - Pushing, popping and peeking never panic, unless a queue passes 2^56 items.
 
 The proofs are checked for queues of Text, and most for other types too.
 
 ## What's only tested
-- That a change to one version leaves the others alone. Stet's values guarantee it, and the proofs take that for granted. The tests compare versions with lists after their descendants have been made: every sequence of up to 13 calls, and random trees of longer ones.
+- That `fold` and `to_list` give exactly what popping would, in the same order. The tests compare them with a list at every size up to two chunks, and in mid-rotation.
+- That a change to one version leaves the others alone. Stet's values guarantee it, and the proofs take that for granted. The tests compare versions with lists after their descendants have been made: every sequence of up to 13 calls, shorter ones where a chunk fills and the front runs out, and random trees that span many chunks.
 - That copying a version takes constant time, and a fold linear time. test/large.stet reuses, folds and frees queues of millions of items, on several cores, and wouldn't finish otherwise.
-- That a rotation's leftovers are gone before the next one starts.
+- That a rotation's leftovers are gone before the next one starts, and that an empty queue holds no items.
 - Items that can't be copied, and a fold whose closure fails.
