@@ -36,7 +36,7 @@ Items are shared between versions, so they needn't be copyable, except for `to_l
 demo/main.stet is a small backtracking simulator. To try it, run `stet build demo/main.stet -o tmp/demo && tmp/demo`.
 
 ## How it works
-It follows Hood and Melville, but rotates chunks of 256 items instead of single ones. A push puts its item in the version itself, until eight make a batch, and 32 batches make a chunk. A pop counts down through the front chunk. So only one call in 256 goes any further, and rtqueue.stet has a diagram.
+It follows Hood and Melville, but rotates chunks of 256 items instead of single ones. A push puts its item in the version itself, until eight make a batch, and 32 batches make a chunk. A pop counts down through the front chunk. So in a long queue, only one call in 256 goes any further. rtqueue.stet has a diagram.
 
 The chunks in between are popped from one linked stack and pushed on another. When the back grows longer than the front, a rotation starts to build the next front, and each chunk that's pushed or popped advances it by two steps. The unfinished rotation is plain data in the version, and rotation.stet describes it.
 
@@ -59,7 +59,7 @@ bench/main.stet times single calls:
 
 The two larger versions are reused at their worst, where every push makes a chunk and starts a rotation. A long queue takes 11 bytes for each item, besides the item's own allocation, which is 16 bytes for an integer.
 
-**Freeing memory isn't covered by the constant bound.** A queue frees its popped items a chunk or two at a time, so in a steady stream through a million items, the slowest call took about 0.1 ms. But dropping a large version frees, there and then, all that no other version holds. Every push allocates, and so do some pops, so they don't suit a callback that mustn't.
+**Freeing memory isn't covered by the constant bound.** A queue frees its popped items a few chunks at a time, so in a steady stream through a million items, the slowest call took about 0.1 ms. But dropping a large version frees, there and then, all that no other version holds. Every push allocates, and so do some pops, so they don't suit a callback that mustn't.
 
 ## What's proved
 - Every version behaves like a plain list. `push` adds to its back, `pop` and `peek` give its first item, and they give none only if it's empty. `size`, `is_empty` and `of` agree with that list.
