@@ -1,6 +1,6 @@
 // Batches of items collect in a pile, which copies share as they do a linked stack. A pile then
 // becomes a chunk, which can be read in any order. No item is moved or copied on the way.
-import ./tray { Batch, Item, batch_items, batch_size }
+import ./tray { Batch, Item, batch_items, batch_size, fold_batch }
 
 // This bounds the work of making a chunk. Doubling it saved 1% of the benchmark's time, and would
 // double that of the slowest call.
@@ -119,9 +119,7 @@ pub fn Chunk.fold<T: Owned, A, E>(
     folded = combine(folded, @item(newer).value)
   }
 
-  for link in reverse @links[..whole_batches] {
-    for item in reverse link.batch { folded = combine(folded, item.value) }
-  }
+  for link in reverse @links[..whole_batches] { folded = fold_batch(link.batch, folded, combine) }
 
   folded
 }

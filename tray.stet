@@ -3,6 +3,7 @@
 //
 // It's a variant because an array of optionals measured a tenth slower in a search, which copies
 // and drops a tray at every step.
+import ./folding { list_fold }
 
 // Each item has a Frozen of its own, so that it can be shared even when a T can't be copied.
 pub type Item<T: Owned> = Frozen<T>
@@ -46,6 +47,29 @@ pub spec fn batch_items<T: Owned>(batch: Batch<T>) -> [T] {
   }
 
   batch.map(item => item.value).reversed()
+}
+
+// Folds a batch's items, oldest first.
+pub inline fn fold_batch<T: Owned, A, E>(
+  batch: Batch<T>,
+  take initial: A,
+  combine: fn(take A, T) -> A fails E,
+) -> A fails E {
+  spec expected = list_fold(batch_items(batch), :so_far(old initial), combine)
+  claim if succeeds { identical(expected, :so_far(result)) }
+  claim if fails problem { identical(expected, :stopped(problem)) }
+
+  var folded = initial
+  for at, item in reverse batch {
+    invariant identical(
+      list_fold(batch_items(batch)[..batch_size - at], :so_far(old initial), combine),
+      :so_far(folded),
+    )
+
+    folded = combine(folded, item.value)
+  }
+
+  folded
 }
 
 // Adds an item. If the tray was full, this empties it and returns the batch.
@@ -112,4 +136,24 @@ pub fn Tray.in_order(self) -> List<read T> {
     :six(a, b, c, d, e, f) => [a.value, b.value, c.value, d.value, e.value, f.value]
     :seven(a, b, c, d, e, f, g) => [a.value, b.value, c.value, d.value, e.value, f.value, g.value]
   }
+}
+
+// Folds a tray's items, oldest first.
+pub inline fn Tray.fold<T: Owned, A, E>(
+  self,
+  take initial: A,
+  combine: fn(take A, T) -> A fails E,
+) -> A fails E {
+  spec expected = list_fold(@items(), :so_far(old initial), combine)
+  claim if succeeds { identical(expected, :so_far(result)) }
+  claim if fails problem { identical(expected, :stopped(problem)) }
+
+  var folded = initial
+  for at, item in @in_order() {
+    invariant identical(list_fold(@items()[..at], :so_far(old initial), combine), :so_far(folded))
+
+    folded = combine(folded, item)
+  }
+
+  folded
 }

@@ -22,3 +22,11 @@ test "the item that doesn't fit makes a batch" {
   expect batch.map(item => item.value) == [7, 6, 5, 4, 3, 2, 1, 0]
   expect tray is :empty
 }
+
+test "a tray and a batch are folded oldest first" {
+  var tray = tray_of(7)
+  expect tray.fold(9, (digits, item) => digits * 10 + item) == 90_123_456
+
+  batch = try tray.add(Frozen.of(7))
+  expect fold_batch(batch, 9, (digits, item) => digits * 10 + item) == 901_234_567
+}
