@@ -1,5 +1,6 @@
 // Batches of items collect in a pile, which copies share as they do a linked stack. A pile then
 // becomes a chunk, which can be read in any order. No item is moved or copied on the way.
+import ./folding { Outcome, fold_of_joined, list_fold }
 import ./tray { Batch, Item, batch_items, batch_size, fold_batch }
 
 // This bounds the work of making a chunk. Doubling it saved 1% of the benchmark's time, and would
@@ -34,6 +35,25 @@ spec fn listed_items<T: Owned>(links: [Frozen<Link<T>>]) -> [T] {
   batch_items(oldest.batch) + listed_items(links[..links.size - 1])
 }
 
+// The items of some batches that are listed newest first.
+spec fn batched_items<T: Owned>(batches: [Batch<T>]) -> [T] {
+  if batches.size == 0 { return [] }
+  batched_items(batches[1..]) + batch_items(batches[0])
+}
+
+proof fn batches_split<T: Owned>(batches: [Batch<T>], at: Int) {
+  require 0 <= at <= batches.size
+  claim identical(
+    batched_items(batches),
+    batched_items(batches[at..]) + batched_items(batches[..at]),
+  )
+}
+
+proof fn links_split<T: Owned>(links: [Frozen<Link<T>>], at: Int) {
+  require 0 <= at <= links.size
+  claim identical(listed_items(links), listed_items(links[at..]) + listed_items(links[..at]))
+}
+
 proof fn listed_item<T: Owned>(links: [Frozen<Link<T>>], newer: Int) {
   require 0 <= newer < links.size * batch_size
   claim identical(
@@ -57,6 +77,7 @@ pub inline fn Pile.add(edit self, take batch: Batch<T>) {
 
 // A borrow of each batch, newest first.
 pub fn Pile.batches(self) -> List<read Batch<T>> {
+  claim identical(batched_items(result), @items())
   claim terminates
 
   var batches = List<read Batch<T>>()
@@ -64,11 +85,45 @@ pub fn Pile.batches(self) -> List<read Batch<T>> {
 
   var rest: read Frozen<Link<T>> = @newest else return batches
   loop {
+    invariant identical(linked_items(some(rest)) + batched_items(batches), @items())
     decreases linked_items(some(rest)).size
 
     batches.push(rest.batch)
+    proof batches_split(batches, batches.size - 1)
     rest = rest.older else return batches
   }
+}
+
+// Folds a pile's items, oldest first.
+pub inline fn Pile.fold<T: Owned, A, E>(
+  self,
+  take initial: A,
+  combine: fn(take A, T) -> A fails E,
+) -> A fails E {
+  spec start = Outcome<A, E>.so_far(old initial)
+  claim if succeeds {
+    identical(list_fold(@items(), start, combine), :so_far(result))
+  }
+
+  claim if fails problem {
+    identical(list_fold(@items(), start, combine), :stopped(problem))
+  }
+
+  var folded = initial
+  batches = @batches()
+  for at, batch in reverse batches {
+    invariant identical(list_fold(batched_items(batches[at..]), start, combine), :so_far(folded))
+
+    proof {
+      batches_split(batches, at)
+      fold_of_joined(batched_items(batches[at + 1..]), batch_items(batch), start, combine)
+      fold_of_joined(batched_items(batches[at..]), batched_items(batches[..at]), start, combine)
+    }
+
+    folded = fold_batch(batch, folded, combine)
+  }
+
+  folded
 }
 
 pub fn Chunk.of(pile: Pile<T>) -> Chunk<T> {
@@ -111,15 +166,40 @@ pub fn Chunk.fold<T: Owned, A, E>(
   take initial: A,
   combine: fn(take A, T) -> A fails E,
 ) -> A fails E {
+  spec start = Outcome<A, E>.so_far(old initial)
+  spec items = @items().last_items(count)
   proved require count <= @items().size
+  claim if succeeds { identical(list_fold(items, start, combine), :so_far(result)) }
+  claim if fails problem {
+    identical(list_fold(items, start, combine), :stopped(problem))
+  }
 
   var folded = initial
   whole_batches = count / batch_size
   for newer in reverse whole_batches * batch_size..count {
+    invariant identical(list_fold(items[..count - newer], start, combine), :so_far(folded))
+
+    proof fold_of_joined(items[..count - newer], items[count - newer..], start, combine)
     folded = combine(folded, @item(newer).value)
   }
 
-  for link in reverse @links[..whole_batches] { folded = fold_batch(link.batch, folded, combine) }
+  for at, link in reverse @links[..whole_batches] {
+    invariant identical(
+      list_fold(items[..count - at * batch_size], start, combine),
+      :so_far(folded),
+    )
+
+    spec from = count - (at + 1) * batch_size
+    spec to = count - at * batch_size
+    proof {
+      links_split(@links, at + 1)
+      prove identical(items[..to], items[..from] + batch_items(link.batch))
+      fold_of_joined(items[..from], batch_items(link.batch), start, combine)
+      fold_of_joined(items[..to], items[to..], start, combine)
+    }
+
+    folded = fold_batch(link.batch, folded, combine)
+  }
 
   folded
 }

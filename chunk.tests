@@ -30,3 +30,9 @@ test "a chunk's fold can start at any item" {
   visited = Chunk.of(pile_of(3)).fold(count, List<Int>(), (list, item) => list + [item])
   expect visited == List.filled_by(count, i => 24 - count + i)
 }
+
+test "a pile is folded oldest first" {
+  batch_count = each(0, 1, 3)
+  visited = pile_of(batch_count).fold(List<Int>(), (list, item) => list + [item])
+  expect visited == List.filled_by(batch_count * batch_size, i => i)
+}

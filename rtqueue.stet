@@ -9,7 +9,7 @@ must only panic explicitly
 
 import ./chunk { Chunk, Pile, most_batches }
 import ./hood_melville { LinkedQueue }
-import ./tray { Item, Tray, batch_size, fold_batch }
+import ./tray { Item, Tray, batch_size }
 
 pub type Queue<T: Owned> { parts: Parts<T>, pub readonly size: Size }
   claim @size == @parts.items().size
@@ -133,7 +133,7 @@ pub fn Queue.fold<T: Owned, A, E>(self, take initial: A, combine: fn(take A, T) 
     for chunk in chunks.waiting.in_order() { folded = chunk.fold(chunk.size(), folded, combine) }
   }
 
-  for batch in reverse @parts.pile.batches() { folded = fold_batch(batch, folded, combine) }
+  folded = @parts.pile.fold(folded, combine)
   @parts.tray.fold(folded, combine)
 }
 
