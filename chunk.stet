@@ -7,6 +7,9 @@ import ./tray { Batch, Item, batch_items, batch_size, fold_batch }
 // double that of the slowest call.
 pub const most_batches = 32
 
+// How many of a chunk's items come after one of them.
+pub type Position = Int where 0 <= it < most_batches * batch_size
+
 type Link<T: Owned> { batch: Batch<T>, older: Frozen<Link<T>>? }
 
 pub type Pile<T: Owned> { newest: Frozen<Link<T>>?, pub readonly batch_count: Size }
@@ -183,7 +186,7 @@ pub fn Chunk.fold<T: Owned, A, E>(
     folded = combine(folded, @item(newer).value)
   }
 
-  for at, link in reverse @links[..whole_batches] {
+  for at, link in reverse @links.first_items(whole_batches) {
     invariant identical(
       list_fold(items[..count - at * batch_size], start, combine),
       :so_far(folded),

@@ -1,7 +1,8 @@
 // What it means to fold a plain list. Each part of a queue claims to fold as its list would.
 
-// Where a fold has got to.
-pub spec type Outcome<A, E> = so_far(A) | stopped(E)
+// Where a fold has got to. It's `stopped` if `combine` failed, and `unfinished` if that panicked or
+// never returned.
+pub spec type Outcome<A, E> = so_far(A) | stopped(E) | unfinished
 
 // Calls `combine` with the result so far and each item in turn, until it fails.
 pub spec fn list_fold<T: Owned, A, E>(
@@ -14,7 +15,9 @@ pub spec fn list_fold<T: Owned, A, E>(
   last = items.last() else return start
   earlier = list_fold(items[..items.size - 1], start, combine)
   :so_far(folded) = earlier else return earlier
-  Outcome<A, E>.so_far(combine(folded, last)) catch problem { :stopped(problem) }
+  if combine(folded, last) returns next { return :so_far(next) }
+  if combine(folded, last) fails problem { return :stopped(problem) }
+  :unfinished
 }
 
 // A list can be folded a piece at a time.
@@ -28,4 +31,26 @@ pub proof fn fold_of_joined<T: Owned, A, E>(
     list_fold(older + newer, start, combine),
     list_fold(newer, list_fold(older, start, combine), combine),
   )
+}
+
+// Whether this function adds its item to the end of the list.
+pub spec fn appends<T: Owned + Copy, E>(append: fn(take List<T>, T) -> List<T> fails E) -> Bool {
+  every list: List<T> {
+    every item: T {
+      if append(list, item) returns longer { identical(longer, list + [item]) }
+    }
+  }
+}
+
+// A fold that appends each item to an empty list gives the items.
+pub proof fn fold_collects<T: Owned + Copy, E>(
+  items: [T],
+  append: fn(take List<T>, T) -> List<T> fails E,
+) {
+  require appends(append)
+  claim if list_fold(items, Outcome<List<T>, E>.so_far([]), append) is :so_far(list) {
+    identical(list, items)
+  }
+
+  if items.size > 0 { fold_collects(items[..items.size - 1], append) }
 }

@@ -34,17 +34,27 @@ pub fn pops_round_trip(items: List<Text>) -> Bool {
   popped_items(Queue.of(items)) == items
 }
 
-// The next two rest on to_list's claim, which is only tested.
-
 // A fold visits the items that popping gives, in the same order.
 pub fn pops_match_fold(version: Queue<Text>) -> Bool {
-  tested claim result
+  claim result
 
   popped_items(version) == version.to_list()
 }
 
 pub fn list_round_trip(items: List<Text>) -> Bool {
-  tested claim result
+  claim result
 
   Queue.of(items).to_list() == items
+}
+
+// A fold only panics if its closure does. That can't be a claim of `fold` itself, which takes
+// closures that may panic, so it's proved here for any that doesn't.
+pub fn fold_with<A, E>(
+  version: Queue<Text>,
+  take initial: A,
+  combine: fn(take A, Text) -> A fails E,
+) -> A fails E {
+  claim never panics
+
+  version.fold(initial, combine)
 }

@@ -7,7 +7,8 @@ pub module
 
 must only panic explicitly
 
-import ./chunk { Chunk, Pile, most_batches }
+import ./chunk { Chunk, Pile, Position, most_batches }
+import ./folding { Outcome, appends, fold_collects, fold_of_joined, list_fold }
 import ./hood_melville { LinkedQueue }
 import ./tray { Item, Tray, batch_size }
 
@@ -28,7 +29,7 @@ type Parts<T: Owned> {
 
   // How many of the front chunk's items come after the next to be popped, or 0 with no chunks. A
   // pop counts this down and leaves the chunk as it is, since other versions may share it.
-  behind_oldest: Size,
+  behind_oldest: Position,
   pile: Pile<T>,
   tray: Tray<T>,
 }
@@ -127,10 +128,31 @@ pub inline fn Queue.pop(take self) -> (Frozen<T>, Queue<T>)? {
 // and passes the failure on. This takes linear time.
 pub fn Queue.fold<T: Owned, A, E>(self, take initial: A, combine: fn(take A, T) -> A fails E) -> A
     fails E {
+  spec start = Outcome<A, E>.so_far(old initial)
+  claim if succeeds {
+    identical(list_fold(@items(), start, combine), :so_far(result))
+  }
+
+  claim if fails problem {
+    identical(list_fold(@items(), start, combine), :stopped(problem))
+  }
+
+  claim terminates
+
   var folded = initial
   if @parts.chunks is some(chunks) {
+    spec front = chunks.front.items().last_items(@parts.behind_oldest + 1)
+    spec waiting = joined(chunks.waiting.items())
+    proof fold_of_joined(front, waiting, start, combine)
+    proof fold_of_joined(front + waiting, @parts.pile.items() + @parts.tray.items(), start, combine)
+    proof fold_of_joined(
+      @parts.pile.items(),
+      @parts.tray.items(),
+      list_fold(front + waiting, start, combine),
+      combine,
+    )
     folded = chunks.front.fold(@parts.behind_oldest + 1, folded, combine)
-    for chunk in chunks.waiting.in_order() { folded = chunk.fold(chunk.size(), folded, combine) }
+    folded = fold_chunks(chunks.waiting, folded, combine)
   }
 
   folded = @parts.pile.fold(folded, combine)
@@ -139,12 +161,58 @@ pub fn Queue.fold<T: Owned, A, E>(self, take initial: A, combine: fn(take A, T) 
 
 // A copy of each item, oldest first.
 pub fn Queue.to_list<T: Owned + Copy>(self) -> List<T> {
-  tested claim identical(result, @items())
+  claim identical(result, @items())
+  claim terminates
+  claim never panics
 
-  @fold(List<T>(), (take list, item) => {
+  @collected((take list, item) => {
     list.push(item)
     list
   })
+}
+
+// This takes the closure as a parameter so that the lemma and the fold can name the same one.
+inline fn Queue.collected<T: Owned + Copy>(
+  self,
+  append: fn(take List<T>, T) -> List<T>,
+) -> List<T> {
+  proved require appends(append)
+  claim identical(result, @items())
+
+  proof fold_collects(@items(), append)
+  @fold(List<T>(), append)
+}
+
+inline fn fold_chunks<T: Owned, A, E>(
+  waiting: LinkedQueue<Chunk<T>>,
+  take initial: A,
+  combine: fn(take A, T) -> A fails E,
+) -> A fails E {
+  spec start = Outcome<A, E>.so_far(old initial)
+  spec chunks = waiting.items()
+  claim if succeeds {
+    identical(list_fold(joined(chunks), start, combine), :so_far(result))
+  }
+
+  claim if fails problem {
+    identical(list_fold(joined(chunks), start, combine), :stopped(problem))
+  }
+
+  var folded = initial
+  for at, chunk in waiting.in_order() {
+    invariant identical(list_fold(joined(chunks[..at]), start, combine), :so_far(folded))
+
+    proof {
+      prove identical(joined(chunks[..at + 1]), joined(chunks[..at]) + chunk.items())
+      prove identical(joined(chunks), joined(chunks[..at + 1]) + joined(chunks[at + 1..]))
+      fold_of_joined(joined(chunks[..at]), chunk.items(), start, combine)
+      fold_of_joined(joined(chunks[..at + 1]), joined(chunks[at + 1..]), start, combine)
+    }
+
+    folded = chunk.fold(chunk.size(), folded, combine)
+  }
+
+  folded
 }
 
 inline fn Parts.oldest(self) -> read Item<T>? {

@@ -12,9 +12,11 @@ fn check(holds: Bool, what: Str) {
   if not holds { panic("failed: {what}") }
 }
 
+data OutOfOrder { item: Int }
+
 fn check_fold(queue: Queue<Int>, first: Int, size: Size) {
   end = queue.fold(first, (expected, item) => {
-    check(item == expected, "a fold visits the items in order")
+    if item != expected { fail OutOfOrder { item } }
     expected + 1
   })
 
