@@ -5,6 +5,7 @@ import ./stack { Stack }
 pub type LinkedQueue<T: Owned> { parts: Parts<T>, pub readonly size: Size }
   claim @size == @parts.items().size
   claim @parts.is_on_schedule(calls_behind: 0)
+  claim @parts.frees_in_time(calls_behind: 0)
 
 // Items are popped from `front` and pushed on `back`. As soon as the back holds more than half of
 // them, a rotation takes it over and starts to build the next front. Each push and pop advances
@@ -87,8 +88,13 @@ pub fn LinkedQueue.in_order(self) -> List<read T> {
 // Starts a rotation if one is due, and advances the one that's under way.
 fn Parts.rotate(edit self, size: Size) {
   proved require size == @items().size and @is_on_schedule(calls_behind: 1)
+  proved require @frees_in_time(calls_behind: 1)
   claim identical(@items(), (old self).items())
   claim @is_on_schedule(calls_behind: 0)
+  claim @frees_in_time(calls_behind: 0)
+
+  // A rotation's leftovers are gone before the next one starts.
+  claim before Rotation.new { (old self).leftovers.pops_left() == 0 }
 
   front_size = size - @back_size
   if @back_size > front_size {
@@ -107,20 +113,27 @@ fn Parts.rotate(edit self, size: Size) {
 }
 
 fn Leftovers.free_some(edit self) {
+  claim @pops_left() == max((old self).pops_left() - 1, 0)
+
   _ = @old_front.pop()
   _ = @skipped.pop()
 }
+
+// How many calls of `free_some` it will take to free them all.
+spec fn Leftovers.pops_left(self) -> Int { max(@old_front.items().size, @skipped.items().size) }
 
 spec fn Parts.items(self) -> [T] {
   older = if @rotation is some(rotation) { rotation.items() } else { @front.items() }
   older + @back.items().reversed()
 }
 
+// How many more calls can be made before the back holds more than half of the items.
+spec fn Parts.slack(self) -> Int { @items().size - 2 * @back_size }
+
 // Whether the rotation will finish in time. A push or a pop leaves it one call behind, until
 // `rotate` catches up.
 spec fn Parts.is_on_schedule(self, calls_behind: Int) -> Bool {
-  // How many more calls can be made before the back holds more than half of the items.
-  slack = @items().size - 2 * @back_size
+  slack = @slack()
   if @back_size != @back.items().size { return false }
   rotation = @rotation else return slack + calls_behind >= 0
 
@@ -130,4 +143,16 @@ spec fn Parts.is_on_schedule(self, calls_behind: Int) -> Bool {
     and rotation.pending + calls_behind >= max(rotation.reversals_left(), 1)
     // Nor will the next rotation be due.
     and slack + calls_behind >= max(rotation.reversals_left() + rotation.pending, calls_behind)
+}
+
+// Whether the leftovers will be gone by the time that the next rotation is due.
+spec fn Parts.frees_in_time(self, calls_behind: Int) -> Bool {
+  calls_left = @slack() + calls_behind
+  rotation = @rotation else return @leftovers.pops_left() <= calls_left
+
+  // A rotation takes two steps in each call, and will leave the rest of the front, and the part
+  // that it has skipped.
+  steps_left = max(rotation.reversals_left() + rotation.pending, 1)
+  @leftovers.pops_left() == 0
+    and steps_left + 2 * (@front.items().size + rotation.skipped()) <= 2 * calls_left
 }

@@ -39,12 +39,18 @@ pub spec fn Rotation.items(self) -> [T] {
 // The steps that are left in the first phase.
 pub spec fn Rotation.reversals_left(self) -> Int { @old_back.items().size }
 
+// How many items of the old front the queue has popped. They're left over when the rotation ends.
+pub spec fn Rotation.skipped(self) -> Int {
+  @old_front.items().size + @reversed_front.items().size - @pending
+}
+
 // The back has to have one more item than the front, which has `front_size`.
 pub fn Rotation.new(take front: Stack<T>, front_size: Size, take back: Stack<T>) -> Rotation<T> {
   proved require front.items().size == front_size and back.items().size == front_size + 1
   claim identical(result.items(), (old front).items() + (old back).items().reversed())
   claim identical(result.pending_items(), (old front).items())
   claim result.pending == front_size and result.reversals_left() == front_size + 1
+  claim result.skipped() == 0
 
   Rotation {
     old_front: front,
@@ -70,6 +76,7 @@ pub fn Rotation.step(edit self) {
   claim @reversals_left() == max(before.reversals_left() - 1, 0)
   claim @pending
     == if before.reversals_left() > 0 { before.pending } else { max(before.pending - 1, 0) }
+  claim @skipped() == before.skipped()
 
   if not @old_back.is_empty() {
     @old_back.move_top_to(edit @new_front)
@@ -86,6 +93,7 @@ pub fn Rotation.skip_oldest(edit self) {
   claim identical(@items(), (old self).items()[1..])
   claim identical(@pending_items(), (old self).pending_items()[1..])
   claim @pending == old @pending - 1 and @reversals_left() == (old self).reversals_left()
+  claim @skipped() == (old self).skipped() + 1
 
   @pending -= 1
 }
@@ -94,6 +102,7 @@ pub fn Rotation.skip_oldest(edit self) {
 pub fn Rotation.into_stacks(take self) -> (Stack<T>, Stack<T>) {
   proved require @pending == 0 and @reversals_left() == 0
   claim identical(result.0.items(), (old self).items())
+  claim result.1.items().size == (old self).skipped()
 
   (@new_front, @reversed_front)
 }

@@ -68,6 +68,9 @@ pub fn Queue.of(take items: List<T>) -> Queue<T> {
 pub fn Queue.is_empty(self) -> Bool {
   claim result == (@items().size == 0)
 
+  // An empty queue holds no items, whatever it once held.
+  claim if result { identical(self, Queue<T>.new()) }
+
   @size == 0
 }
 
