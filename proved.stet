@@ -58,3 +58,11 @@ pub fn fold_with<A, E>(
 
   version.fold(initial, combine)
 }
+
+// Keeping a version copies none of its items, and nothing else that grows with the queue.
+pub fn snapshot(version: Queue<Text>) -> Queue<Text> {
+  claim identical(result, version)
+  claim never allocates
+
+  version
+}

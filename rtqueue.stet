@@ -41,7 +41,8 @@ type Chunks<T: Owned> { front: Frozen<Chunk<T>>, waiting: LinkedQueue<Chunk<T>> 
 pub spec fn Queue.items(self) -> [T] { @parts.items() }
 
 // A call makes at most one chunk and advances the rotation by one call's worth. It walks nothing
-// but the pile that becomes that chunk.
+// but the pile that becomes that chunk. This only counts calls of the functions that it names, so
+// work.tests counts every step.
 spec fn does_bounded_work() -> Bool {
   Chunk.of.calls.size <= 1
     and hood_melville.does_bounded_work()
@@ -78,6 +79,7 @@ pub fn Queue.is_empty(self) -> Bool {
 pub inline fn Queue.peek(self) -> read T? {
   claim identical(result, @items().first())
   claim does_bounded_work()
+  claim terminates
   claim never panics
   claim never allocates
 
@@ -89,6 +91,7 @@ pub inline fn Queue.peek(self) -> read T? {
 pub inline fn Queue.push(take self, take item: T) -> Queue<T> {
   claim identical(result.items(), (old self).items() + [old item])
   claim does_bounded_work()
+  claim terminates
 
   // Their counts would overflow at 2^56.
   claim never panics except [Queue.push, LinkedQueue.push]
@@ -114,6 +117,7 @@ pub inline fn Queue.pop(take self) -> (Frozen<T>, Queue<T>)? {
   }
 
   claim does_bounded_work()
+  claim terminates
   claim never panics
 
   item: Frozen<T> = try @parts.oldest()

@@ -1,0 +1,101 @@
+// Counts the work that calls do. The claims on bounded work only count calls of the functions that
+// they name, but the steps that a test counts include every loop's passes. Unlike times, they're
+// the same on every run and every machine.
+import runtime
+import sim
+import ./rtqueue { Queue }
+
+data Work { steps: Int = 0, bytes: Int = 0 }
+
+// The steps that `call` takes, and the bytes that it allocates.
+fn work_of(call: fn()) -> Work {
+  bytes = Sim.bytes_allocated()
+  steps = steps_so_far()
+  call()
+  Work { steps: steps_so_far() - steps, bytes: Sim.bytes_allocated() - bytes }
+}
+
+fn steps_so_far() -> Int {
+  runtime.read(:test_steps) else panic("steps aren't being counted")
+}
+
+// If these stopped being counted, the other tests would pass whatever the queue did.
+test "an empty loop and a copy both count as work" {
+  expect work_of(() => for _ in 0..1000 {}).steps >= 1000
+
+  list = List.filled(1000, 7)
+  var copies = List<List<Int>>()
+  expect work_of(() => copies.push(list)).bytes >= 8 * list.size
+}
+
+fn Work.raise_to(edit self, other: Work) {
+  @steps = max(@steps, other.steps)
+  @bytes = max(@bytes, other.bytes)
+}
+
+// The most work that any one call has done.
+data Worst { push: Work = Work {}, pop: Work = Work {}, peek: Work = Work {} }
+
+// Tries each call on a version that stays in use, so the work includes copying it.
+fn Worst.try_calls(edit self, version: Queue<Int>) {
+  @push.raise_to(work_of(() => { _ = version.push(0) }))
+  @pop.raise_to(work_of(() => { _ = version.pop() }))
+  @peek.raise_to(work_of(() => { _ = version.peek() }))
+}
+
+// Pushes and then pops in each round, and tries every version on the way.
+fn Worst.run(edit self, edit queue: Queue<Int>, rounds: Int, pushes: Int = 0, pops: Int = 0) {
+  for _ in 0..rounds {
+    for _ in 0..pushes {
+      queue = queue.push(0)
+      @try_calls(queue)
+    }
+
+    for _ in 0..min(pops, queue.size) {
+      (_, rest) = queue.pop() else panic("an item was lost")
+      queue = rest
+      @try_calls(queue)
+    }
+  }
+}
+
+// Fills a queue, turns it over and drains it, which meets every stage of its rotations.
+fn worst_with(size: Int) -> Worst {
+  var worst = Worst {}, queue = Queue<Int>.new()
+  worst.run(edit queue, size, pushes: 1)
+  worst.run(edit queue, size, pushes: 1, pops: 1)
+  worst.run(edit queue, size, pops: 1)
+  worst
+}
+
+// A queue of 16 chunks already has the slowest calls. The sizes are whole chunks, so that each
+// queue ends with the same pile, which is as large as a pile can be.
+const small_size = 16 * 256
+
+test "no call does more work in a queue of 260,000 items than in one of 4,000" {
+  set_time_limit(120s)
+  expect worst_with(64 * small_size) == worst_with(small_size)
+}
+
+// The slowest call takes 394 steps and 728 bytes. This leaves room for another version of Stet to
+// count differently.
+fn Work.is_small(self) -> Bool { @steps <= 600 and @bytes <= 1024 }
+
+data Run { rounds: u8, pushes: RunLength, pops: RunLength }
+type RunLength = Int where 0 <= it <= 8
+
+test "every call does little work, in any mix of pushes and pops" (runs: [Run; 6]) {
+  var worst = Worst {}, queue = Queue<Int>.new()
+  for Run { rounds, pushes, pops } in runs { worst.run(edit queue, rounds, pushes, pops) }
+  expect worst.push.is_small() and worst.pop.is_small() and worst.peek.is_small()
+}
+
+// The two largest sizes are in the first and second phases of a rotation of 511 chunks.
+test "a fold and the conversions take linear time" {
+  size = each(0, 7, 263, 2000, 150_000, 180_000)
+  items = List.filled(size, 1)
+  var queue = Queue<Int>.new()
+  expect work_of(() => { queue = Queue.of(items) }).steps <= 100 + 40 * size
+  expect work_of(() => { _ = queue.fold(0, (sum, item) => sum + item) }).steps <= 100 + 20 * size
+  expect work_of(() => { _ = queue.to_list() }).steps <= 100 + 20 * size
+}
