@@ -28,7 +28,10 @@ test "an empty loop and a copy both count as work" {
   expect work_of(() => copies.push(list)).bytes >= 8 * list.size
 }
 
+// Checks each call as it's made, since a slow one could keep a long run from ever finishing. The
+// slowest takes 394 steps and 728 bytes, and this leaves room for Stet to count differently.
 fn Work.raise_to(edit self, other: Work) {
+  expect other.steps <= 600 and other.bytes <= 1024
   @steps = max(@steps, other.steps)
   @bytes = max(@bytes, other.bytes)
 }
@@ -77,17 +80,12 @@ test "no call does more work in a queue of 260,000 items than in one of 4,000" {
   expect worst_with(64 * small_size) == worst_with(small_size)
 }
 
-// The slowest call takes 394 steps and 728 bytes. This leaves room for another version of Stet to
-// count differently.
-fn Work.is_small(self) -> Bool { @steps <= 600 and @bytes <= 1024 }
-
 data Run { rounds: u8, pushes: RunLength, pops: RunLength }
 type RunLength = Int where 0 <= it <= 8
 
 test "every call does little work, in any mix of pushes and pops" (runs: [Run; 6]) {
   var worst = Worst {}, queue = Queue<Int>.new()
   for Run { rounds, pushes, pops } in runs { worst.run(edit queue, rounds, pushes, pops) }
-  expect worst.push.is_small() and worst.pop.is_small() and worst.peek.is_small()
 }
 
 // The two largest sizes are in the first and second phases of a rotation of 511 chunks.
