@@ -183,10 +183,9 @@ inline fn Queue.collected<T: Owned + Copy>(
   self,
   append: fn(take List<T>, T) -> List<T>,
 ) -> List<T> {
-  proved require appends(append)
-  claim identical(result, @items())
+  claim if appends(append) { identical(result, @items()) }
 
-  proof fold_collects(@items(), append)
+  proof if appends(append) { fold_collects(@items(), append) }
   @fold(List<T>(), append)
 }
 
