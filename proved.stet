@@ -1,4 +1,5 @@
-// Laws about several calls, which are only here to be proved.
+// Laws about several calls, and the types that the queue's claims are proved for. These functions
+// are only here to be proved.
 import ./rtqueue { Queue }
 
 // A push and a pop of the same version each start from all of its items.
@@ -47,22 +48,61 @@ pub fn list_round_trip(items: List<Text>) -> Bool {
   Queue.of(items).to_list() == items
 }
 
-// A fold only panics if its closure does. That can't be a claim of `fold` itself, which takes
-// closures that may panic, so it's proved here for any that doesn't.
-pub fn fold_with<A, E>(
-  version: Queue<Text>,
-  take initial: A,
-  combine: fn(take A, Text) -> A fails E,
-) -> A fails E {
-  claim never panics
-
-  version.fold(initial, combine)
-}
-
 // Keeping a version copies none of its items, and nothing else that grows with the queue.
-pub fn snapshot(version: Queue<Text>) -> Queue<Text> {
+fn snapshot<T: Owned>(version: Queue<T>) -> Queue<T> {
   claim identical(result, version)
   claim never allocates
 
   version
+}
+
+// A generic function's claims are only proved for the types that it's given. So these make every
+// call on a number, on a type that owns memory, and on one that can't be copied or compared.
+// README.md names them.
+
+pub unique type Ticket { price: F64, seats: Map<Text, Int> }
+
+pub fn calls_on_ints<A: Owned, E>(
+  take items: List<Int>,
+  item: Int,
+  take initial: A,
+  combine: fn(take A, Int) -> A fails E,
+) -> A fails E {
+  fold_with(other_calls(Queue.of(items).to_list(), item), initial, combine)
+}
+
+pub fn calls_on_texts<A: Owned, E>(
+  take items: List<Text>,
+  take item: Text,
+  take initial: A,
+  combine: fn(take A, Text) -> A fails E,
+) -> A fails E {
+  fold_with(other_calls(Queue.of(items).to_list(), item), initial, combine)
+}
+
+pub fn calls_on_tickets<A: Owned, E>(
+  take items: List<Ticket>,
+  take item: Ticket,
+  take initial: A,
+  combine: fn(take A, Ticket) -> A fails E,
+) -> A fails E {
+  fold_with(other_calls(items, item), initial, combine)
+}
+
+fn other_calls<T: Owned>(take items: List<T>, take item: T) -> Queue<T> {
+  queue = Queue.of(items).push(item)
+  if queue.is_empty() or queue.peek() is none { return Queue.new() }
+  snapshot((queue.pop() else return queue).1)
+}
+
+// A fold only panics if its closure does. That can't be a claim of `fold` itself, which takes
+// closures that may panic, so it's proved here for any that doesn't.
+fn fold_with<T: Owned, A, E>(
+  version: Queue<T>,
+  take initial: A,
+  combine: fn(take A, T) -> A fails E,
+) -> A fails E {
+  claim never panics
+
+  version.fold(initial, combine)
 }
