@@ -60,6 +60,8 @@ pub fn Queue.new() -> Queue<T> {
 // A queue of these items, whose first is the oldest.
 pub fn Queue.of(take items: List<T>) -> Queue<T> {
   claim identical(result.items(), old items)
+  claim terminates
+  claim never panics except [Queue.push, LinkedQueue.push]
 
   var queue = Queue<T>.new()
   for item in take items { queue = queue.push(item) }
@@ -93,7 +95,7 @@ pub inline fn Queue.push(take self, take item: T) -> Queue<T> {
   claim does_bounded_work()
   claim terminates
 
-  // Their counts would overflow at 2^56.
+  // Their counts would overflow at 2^56. proved.stet shows that nothing else in them can panic.
   claim never panics except [Queue.push, LinkedQueue.push]
 
   @size += 1
@@ -279,7 +281,21 @@ spec fn Parts.items(self) -> [T] {
   chunks.front.items().last_items(@behind_oldest + 1) + joined(chunks.waiting.items()) + newer
 }
 
-spec fn joined<T: Owned>(chunks: [Chunk<T>]) -> [T] { chunks.flat_map(chunk => chunk.items()) }
+spec fn joined<T: Owned>(chunks: [Chunk<T>]) -> [T] {
+  // So the count of chunks can't overflow before the count of items does.
+  claim result.size >= chunks.size by { no_chunk_is_empty(chunks) }
+
+  chunks.flat_map(chunk => chunk.items())
+}
+
+proof fn no_chunk_is_empty<T: Owned>(chunks: [Chunk<T>]) {
+  claim chunks.flat_map(chunk => chunk.items()).size >= chunks.size
+
+  if chunks.last() is some(last) {
+    prove last.items().size > 0
+    no_chunk_is_empty(chunks[..chunks.size - 1])
+  }
+}
 
 // Whether the oldest item is where `oldest` looks for it, and the pile has room.
 spec fn Parts.is_settled(self) -> Bool {
