@@ -44,6 +44,8 @@ spec fn batched_items<T: Owned>(batches: [Batch<T>]) -> [T] {
   batched_items(batches[1..]) + batch_items(batches[0])
 }
 
+// These two split the items where a fold has got to.
+
 proof fn batches_split<T: Owned>(batches: [Batch<T>], at: Int) {
   require 0 <= at <= batches.size
   claim identical(

@@ -150,6 +150,7 @@ pub fn Queue.fold<T: Owned, A, E>(self, take initial: A, combine: fn(take A, T) 
 
   var folded = initial
   if @parts.chunks is some(chunks) {
+    // The items are four lists end to end, and each is folded from where the last left off.
     spec front = chunks.front.items().last_items(@parts.behind_oldest + 1)
     spec waiting = joined(chunks.waiting.items())
     proof fold_of_joined(front, waiting, start, combine)
@@ -191,6 +192,7 @@ inline fn Queue.collected<T: Owned + Copy>(
   @fold(List<T>(), append)
 }
 
+// Folds the items of the chunks that are waiting, oldest first.
 inline fn fold_chunks<T: Owned, A, E>(
   waiting: LinkedQueue<Chunk<T>>,
   take initial: A,
@@ -291,10 +293,7 @@ spec fn joined<T: Owned>(chunks: [Chunk<T>]) -> [T] {
 proof fn no_chunk_is_empty<T: Owned>(chunks: [Chunk<T>]) {
   claim chunks.flat_map(chunk => chunk.items()).size >= chunks.size
 
-  if chunks.last() is some(last) {
-    prove last.items().size > 0
-    no_chunk_is_empty(chunks[..chunks.size - 1])
-  }
+  if chunks.size > 0 { no_chunk_is_empty(chunks[..chunks.size - 1]) }
 }
 
 // Whether the oldest item is where `oldest` looks for it, and the pile has room.

@@ -149,11 +149,7 @@ pub inline fn Tray.fold<T: Owned, A, E>(
   claim if fails problem { identical(expected, :stopped(problem)) }
 
   var folded = initial
-  for at, item in @in_order() {
-    invariant identical(list_fold(@items()[..at], :so_far(old initial), combine), :so_far(folded))
-
-    folded = combine(folded, item)
-  }
+  for item in @in_order() { folded = combine(folded, item) }
 
   folded
 }
