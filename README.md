@@ -62,15 +62,31 @@ The two larger versions are reused at their worst, where every push makes a chun
 **Freeing memory isn't covered by the constant bound.** A queue frees its popped items a few chunks at a time, so in a steady stream through a million items, the slowest call took about 0.1 ms. But dropping a large version frees, there and then, all that no other version holds. Every push allocates, and so do some pops, so they don't suit a callback that mustn't.
 
 ## What's proved
-- Every version behaves like a plain list. `push` adds to its back, `pop` and `peek` give its first item, and they give none only if it's empty. `size`, `is_empty` and `of` agree with that list.
-- On any version, a push, pop or peek makes at most one chunk, of at most 32 batches. It adds at most one cell to the linked stacks, moves at most four between them, removes at most three, and never walks one. That each of those takes constant time is only tested.
-- Pushing, popping and peeking never panic, unless a queue passes 2^56 items.
+- **Every version behaves like a plain list.** `push` adds to its back, `pop` and `peek` give its first item, and they give none only if it's empty. `size`, `is_empty`, `of` and `to_list` agree with that list.
+- **A fold takes the items in the order that popping would,** even in mid-rotation. It returns what folding that list would, or fails with the closure's first failure. This covers closures that edit nothing they've captured and use no ports.
+- **Every call ends, and none panics,** unless a queue would pass 2^56 items, or a fold's closure panics or never ends. The proofs assume that memory doesn't run out.
+- **A push, pop or peek changes only a few cells.** On any version, it makes at most one chunk, of at most 32 batches. It adds at most one cell to the linked stacks, moves at most four between them, removes at most three, and never calls the functions that walk a stack or fold. This counts calls of those functions, so it wouldn't notice a new loop. The limit on all of a call's work is only tested.
+- **A rotation's leftovers are gone before the next one starts,** and an empty queue is identical to a new one, so it holds no items.
 
-The proofs are checked for queues of Text, and most for other types too.
+The compiler also checks that peeking and copying a version allocate nothing.
+
+### For which item types
+Stet proves generic code for one type at a time. All of the above is proved here for queues of `Int`, of `Text`, and of a record that holds a float and a Map and can't be copied, which has no `to_list`. For each, a fold is proved with any closure whose result is an `Int`. proved.stet lists the types.
+
+**None of it is proved for your own type until you ask.** The queue can't look inside an item, so no claim depends on what an item is. To have one proved for your type, or for your closure, claim it of a function that makes the call, and run `stet prove`. `items()` is the list that a version stands for:
+
+```stet
+fn with_note(notes: Queue<Note>, take note: Note) -> Queue<Note> {
+  claim identical(result.items(), notes.items() + [old note])
+
+  notes.push(note)
+}
+```
+
+test/importer.sh does that in a separate program, for `push`, `pop`, `to_list` and `fold`.
 
 ## What's only tested
-- That `fold` and `to_list` give exactly what popping would, in the same order. The tests compare them with a list at every size up to two chunks, and in mid-rotation.
-- That a change to one version leaves the others alone. Stet's values guarantee it, and the proofs take that for granted. The tests compare versions with lists after their descendants have been made: every sequence of up to 13 calls, shorter ones where a chunk fills and the front runs out, and random trees that span many chunks.
-- That copying a version takes constant time, and a fold linear time. test/large.stet reuses, folds and frees queues of millions of items, on several cores, and wouldn't finish otherwise.
-- That a rotation's leftovers are gone before the next one starts, and that an empty queue holds no items.
-- Items that can't be copied, and a fold whose closure fails.
+- **That a push, pop or peek does a bounded amount of work.** work.tests counts the steps, including every loop's passes, and the bytes allocated by each call on every version as a queue fills, turns over and drains. The slowest calls with 260,000 items have to cost exactly what they do with 4,000, and every call has to stay under a fixed limit, in random mixes too. Freeing isn't counted.
+- **That `fold`, `of` and `to_list` take linear time.** work.tests limits their steps for each item. test/large.stet also reuses, folds and frees queues of millions of items, on several cores.
+- **That a change to one version leaves the others alone.** Stet's values guarantee it, and the proofs take that for granted. The tests compare versions with lists after their descendants have been made: every sequence of up to 13 calls, shorter ones where a chunk fills and the front runs out, and random trees that span many chunks.
+- **A fold whose closure edits a variable or uses a port.** It runs the same code as any other fold.
