@@ -65,7 +65,7 @@ The two larger versions are reused at their worst, where every push makes a chun
 - **Every version behaves like a plain list.** `push` adds to its back, `pop` and `peek` give its first item, and they give none only if it's empty. `size`, `is_empty`, `of` and `to_list` agree with that list.
 - **A fold takes the items in the order that popping would,** even in mid-rotation. It returns what folding that list would, or fails with the closure's first failure. This covers closures that edit nothing they've captured and use no ports.
 - **Every call ends, and none panics,** unless a queue would pass 2^56 items, or a fold's closure panics or never ends. The proofs assume that memory doesn't run out.
-- **A push, pop or peek changes only a few cells.** On any version, it makes at most one chunk, of at most 32 batches. It adds at most one cell to the linked stacks, moves at most four between them, removes at most three, and never calls the functions that walk a stack or fold. This counts calls of those functions, so it wouldn't notice a new loop. The limit on all of a call's work is only tested.
+- **A push, pop or peek changes only a few cells.** On any version, it makes at most one chunk, of at most 32 batches. It adds at most one cell to the linked stacks, moves at most four between them, removes at most three, and never calls the functions that walk a stack or fold a chunk. This counts calls of those functions, so it wouldn't notice a new loop. The limit on all of a call's work is only tested.
 - **A rotation's leftovers are gone before the next one starts,** and an empty queue is identical to a new one, so it holds no items.
 
 The compiler also checks that peeking and copying a version allocate nothing.

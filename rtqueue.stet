@@ -53,6 +53,8 @@ spec fn does_bounded_work() -> Bool {
 // An empty queue.
 pub fn Queue.new() -> Queue<T> {
   claim result.items().size == 0
+  claim terminates
+  claim never panics
 
   Queue { parts: Parts { chunks: none, behind_oldest: 0, pile: Pile.new(), tray: :empty }, size: 0 }
 }
@@ -70,6 +72,8 @@ pub fn Queue.of(take items: List<T>) -> Queue<T> {
 
 pub fn Queue.is_empty(self) -> Bool {
   claim result == (@items().size == 0)
+  claim terminates
+  claim never panics
 
   // An empty queue holds no items, whatever it once held.
   claim if result { identical(self, Queue<T>.new()) }
