@@ -149,7 +149,12 @@ pub inline fn Tray.fold<T: Owned, A, E>(
   claim if fails problem { identical(expected, :stopped(problem)) }
 
   var folded = initial
-  for item in @in_order() { folded = combine(folded, item) }
+  for at, item in @in_order() {
+    // The first `at` items have been folded. Without this, the proof takes a long search.
+    invariant identical(list_fold(@items()[..at], :so_far(old initial), combine), :so_far(folded))
+
+    folded = combine(folded, item)
+  }
 
   folded
 }
