@@ -1,0 +1,39 @@
+#!/bin/sh
+# Releases a program that queues items which the prover finds hard, and has no claims of its own.
+set -eu
+
+package=$PWD
+program=$(mktemp -d)
+trap 'rm -rf "$program"' EXIT
+stet new "$program/player" tool empty
+cd "$program/player"
+stet add "$package" local/rtqueue
+
+cat > src/main.stet <<'END'
+must only panic explicitly
+
+import local/rtqueue { Queue }
+
+type Pattern = note(Int) | group(Queue<Pattern>)
+data Effect { apply: fn(Int) -> Int }
+
+fn halved(volume: Int) -> Int { volume / 2 }
+
+fn make_every_call<T: Owned + Copy>(item: T) {
+  queue = Queue<T>.of([item]).push(item)
+  (_, rest) = queue.pop() else panic("an item was lost")
+  was_folded = queue.fold(false, (_, _) => true)
+  Console.print("{queue.to_list().size} {rest.is_empty()} {rest.peek() is none} {was_folded}")
+}
+
+fn main() {
+  make_every_call(Pattern.group(Queue<Pattern>.new().push(:note(60))))
+  make_every_call(Effect { apply: halved })
+  make_every_call(())
+}
+END
+
+stet release
+test "$(out/main)" = "2 false false true
+2 false false true
+2 false false true"
