@@ -33,7 +33,11 @@ fn main() {
 }
 END
 
-stet release
+stet release > release.txt 2>&1 || { cat release.txt; exit 1; }
+
+# If the release proves none of the package's claims, no item type can make one of them fail.
+if grep -E '^Proved +[0-9]+ claims?' release.txt; then exit 1; fi
+
 test "$(out/main)" = "2 false false true
 2 false false true
 2 false false true"
