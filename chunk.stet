@@ -5,26 +5,26 @@ import ./tray { Batch, Item, batch_items, batch_size, fold_batch }
 
 // This bounds the work of making a chunk. Doubling it saved 1% of the benchmark's time, and would
 // double that of the slowest call.
-pub const most_batches = 32
+internal const most_batches = 32
 
 // How many of a chunk's items come after one of them.
-pub type Position = Int where 0 <= it < most_batches * batch_size
+internal type Position = Int where 0 <= it < most_batches * batch_size
 
 type Link<T: Owned> { batch: Batch<T>, older: Frozen<Link<T>>? }
 
-pub type Pile<T: Owned> { newest: Frozen<Link<T>>?, pub readonly batch_count: Size }
+internal type Pile<T: Owned> { newest: Frozen<Link<T>>?, internal readonly batch_count: Size }
   claim @items().size == @batch_count * batch_size
   claim @batch_count <= most_batches
 
 // Its links are newest first, so that dropping them in order doesn't recurse.
-pub type Chunk<T: Owned> { links: List<Frozen<Link<T>>> }
+internal type Chunk<T: Owned> { links: List<Frozen<Link<T>>> }
   claim 1 <= @links.size <= most_batches
 
 // These are the lists that a pile and a chunk stand for, oldest first.
 
-pub spec fn Pile.items(self) -> [T] { linked_items(@newest) }
+internal spec fn Pile.items(self) -> [T] { linked_items(@newest) }
 
-pub spec fn Chunk.items(self) -> [T] { listed_items(@links) }
+internal spec fn Chunk.items(self) -> [T] { listed_items(@links) }
 
 spec fn linked_items<T: Owned>(newest: Frozen<Link<T>>?) -> [T] {
   link = newest else return []
@@ -69,9 +69,9 @@ proof fn listed_item<T: Owned>(links: [Frozen<Link<T>>], newer: Int) {
   if newer / batch_size < links.size - 1 { listed_item(links[..links.size - 1], newer) }
 }
 
-pub fn Pile.new() -> Pile<T> { Pile { newest: none, batch_count: 0 } }
+internal fn Pile.new() -> Pile<T> { Pile { newest: none, batch_count: 0 } }
 
-pub inline fn Pile.add(edit self, take batch: Batch<T>) {
+internal inline fn Pile.add(edit self, take batch: Batch<T>) {
   proved require @batch_count < most_batches
   claim identical(@items(), (old self).items() + batch_items(old batch))
   claim @batch_count == old @batch_count + 1
@@ -81,7 +81,7 @@ pub inline fn Pile.add(edit self, take batch: Batch<T>) {
 }
 
 // A borrow of each batch, newest first.
-pub fn Pile.batches(self) -> List<read Batch<T>> {
+internal fn Pile.batches(self) -> List<read Batch<T>> {
   claim identical(batched_items(result), @items())
   claim terminates
 
@@ -100,7 +100,7 @@ pub fn Pile.batches(self) -> List<read Batch<T>> {
 }
 
 // Folds a pile's items, oldest first.
-pub inline fn Pile.fold<T: Owned, A, E>(
+internal inline fn Pile.fold<T: Owned, A, E>(
   self,
   take initial: A,
   combine: fn(take A, T) -> A fails E,
@@ -131,7 +131,7 @@ pub inline fn Pile.fold<T: Owned, A, E>(
   folded
 }
 
-pub fn Chunk.of(pile: Pile<T>) -> Chunk<T> {
+internal fn Chunk.of(pile: Pile<T>) -> Chunk<T> {
   proved require pile.batch_count > 0
   claim identical(result.items(), pile.items())
 
@@ -149,14 +149,14 @@ pub fn Chunk.of(pile: Pile<T>) -> Chunk<T> {
   }
 }
 
-pub fn Chunk.size(self) -> Size {
+internal fn Chunk.size(self) -> Size {
   claim result == @items().size and result > 0
 
   @links.size * batch_size
 }
 
 // The item that has `newer` items after it.
-pub inline fn Chunk.item(self, newer: Size) -> read Item<T> {
+internal inline fn Chunk.item(self, newer: Size) -> read Item<T> {
   proved require newer < @items().size
   claim identical(result.value, @items()[@items().size - 1 - newer])
 
@@ -165,7 +165,7 @@ pub inline fn Chunk.item(self, newer: Size) -> read Item<T> {
 }
 
 // Folds the newest `count` items, oldest first.
-pub fn Chunk.fold<T: Owned, A, E>(
+internal fn Chunk.fold<T: Owned, A, E>(
   self,
   count: Size,
   take initial: A,

@@ -2,10 +2,10 @@
 
 // Where a fold has got to. It's `stopped` if `combine` failed, and `unfinished` if that panicked or
 // never returned.
-pub spec type Outcome<A, E> = so_far(A) | stopped(E) | unfinished
+internal spec type Outcome<A, E> = so_far(A) | stopped(E) | unfinished
 
 // Calls `combine` with the result so far and each item in turn, until it fails.
-pub spec fn list_fold<T: Owned, A, E>(
+internal spec fn list_fold<T: Owned, A, E>(
   items: [T],
   start: Outcome<A, E>,
   combine: fn(take A, T) -> A fails E,
@@ -21,7 +21,7 @@ pub spec fn list_fold<T: Owned, A, E>(
 }
 
 // A list can be folded a piece at a time.
-pub proof fn fold_of_joined<T: Owned, A, E>(
+internal proof fn fold_of_joined<T: Owned, A, E>(
   older: [T],
   newer: [T],
   start: Outcome<A, E>,
@@ -34,7 +34,9 @@ pub proof fn fold_of_joined<T: Owned, A, E>(
 }
 
 // Whether this function adds its item to the end of the list.
-pub spec fn appends<T: Owned + Copy, E>(append: fn(take List<T>, T) -> List<T> fails E) -> Bool {
+internal spec fn appends<T: Owned + Copy, E>(
+  append: fn(take List<T>, T) -> List<T> fails E,
+) -> Bool {
   every list: List<T> {
     every item: T {
       if append(list, item) returns longer { identical(longer, list + [item]) }
@@ -43,7 +45,7 @@ pub spec fn appends<T: Owned + Copy, E>(append: fn(take List<T>, T) -> List<T> f
 }
 
 // A fold that appends each item to an empty list gives the items.
-pub proof fn fold_collects<T: Owned + Copy, E>(
+internal proof fn fold_collects<T: Owned + Copy, E>(
   items: [T],
   append: fn(take List<T>, T) -> List<T> fails E,
 ) {

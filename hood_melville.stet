@@ -2,7 +2,7 @@
 import ./rotation { Rotation }
 import ./stack { Stack }
 
-pub type LinkedQueue<T: Owned> { parts: Parts<T>, pub readonly size: Size }
+internal type LinkedQueue<T: Owned> { parts: Parts<T>, internal readonly size: Size }
   claim @size == @parts.items().size
   claim @parts.is_on_schedule(calls_behind: 0)
   claim @parts.frees_in_time(calls_behind: 0)
@@ -23,10 +23,10 @@ type Parts<T: Owned> {
 type Leftovers<T: Owned> { old_front: Stack<T>, skipped: Stack<T> }
 
 // The plain list that a version stands for, oldest first. The claims are written in terms of it.
-pub spec fn LinkedQueue.items(self) -> [T] { @parts.items() }
+internal spec fn LinkedQueue.items(self) -> [T] { @parts.items() }
 
 // A call changes only a few cells, and never walks a stack, whatever the size of the queue.
-pub spec fn does_bounded_work() -> Bool {
+internal spec fn does_bounded_work() -> Bool {
   Stack.push.calls.size <= 1
     and Stack.pop.calls.size <= 3
     and Stack.move_top_to.calls.size <= 4
@@ -34,7 +34,7 @@ pub spec fn does_bounded_work() -> Bool {
 }
 
 // An empty queue.
-pub fn LinkedQueue.new() -> LinkedQueue<T> {
+internal fn LinkedQueue.new() -> LinkedQueue<T> {
   claim result.items().size == 0
 
   leftovers = Leftovers<T> { old_front: Stack.new(), skipped: Stack.new() }
@@ -42,7 +42,7 @@ pub fn LinkedQueue.new() -> LinkedQueue<T> {
   LinkedQueue { parts, size: 0 }
 }
 
-pub fn LinkedQueue.push(take self, take item: T) -> LinkedQueue<T> {
+internal fn LinkedQueue.push(take self, take item: T) -> LinkedQueue<T> {
   claim identical(result.items(), (old self).items() + [old item])
   claim does_bounded_work()
   claim never panics except [LinkedQueue.push]  // Its own two counts would overflow at 2^56 items.
@@ -54,7 +54,7 @@ pub fn LinkedQueue.push(take self, take item: T) -> LinkedQueue<T> {
   self
 }
 
-pub fn LinkedQueue.pop(take self) -> (Frozen<T>, LinkedQueue<T>)? {
+internal fn LinkedQueue.pop(take self) -> (Frozen<T>, LinkedQueue<T>)? {
   claim if result is some((oldest, rest)) {
     identical([oldest.value] + rest.items(), (old self).items())
   } else {
@@ -72,7 +72,7 @@ pub fn LinkedQueue.pop(take self) -> (Frozen<T>, LinkedQueue<T>)? {
 }
 
 // A borrow of each item, oldest first.
-pub fn LinkedQueue.in_order(self) -> List<read T> {
+internal fn LinkedQueue.in_order(self) -> List<read T> {
   claim identical(result, @items())
   claim terminates
   claim never panics

@@ -1,5 +1,10 @@
 // Laws about several calls, and the types that the queue's claims are proved for. These functions
 // are only here to be proved.
+
+// This covers all of the package's modules. Some of their guards follow from claims, so in
+// rtqueue.stet it would make every importer prove those again for their own item types.
+must only panic explicitly
+
 import ./rtqueue { Queue }
 
 // A push and a pop of the same version each start from all of its items.

@@ -12,40 +12,44 @@
 // reversed_front, so the second phase leaves those items out by stopping early.
 import ./stack { Stack }
 
-pub type Rotation<T: Owned> {
+internal type Rotation<T: Owned> {
   old_front: Stack<T>,
   old_back: Stack<T>,
   reversed_front: Stack<T>,
   new_front: Stack<T>,
 
   // How many items of the old front have been neither popped nor put on the new front.
-  pub readonly pending: Size,
+  internal readonly pending: Size,
 }
   // The back is one item longer, so the first phase can end when the back runs out.
   claim @old_front.items().size == max(@old_back.items().size - 1, 0)
   claim @pending <= @old_front.items().size + @reversed_front.items().size
 
 // The pending items, oldest first.
-pub spec fn Rotation.pending_items(self) -> [T] {
+internal spec fn Rotation.pending_items(self) -> [T] {
   whole_front = @reversed_front.items().reversed() + @old_front.items()
   whole_front[whole_front.size - @pending..]
 }
 
 // What the new front will be, oldest first.
-pub spec fn Rotation.items(self) -> [T] {
+internal spec fn Rotation.items(self) -> [T] {
   @pending_items() + @old_back.items().reversed() + @new_front.items()
 }
 
 // The steps that are left in the first phase.
-pub spec fn Rotation.reversals_left(self) -> Int { @old_back.items().size }
+internal spec fn Rotation.reversals_left(self) -> Int { @old_back.items().size }
 
 // How many items of the old front the queue has popped. They're left over when the rotation ends.
-pub spec fn Rotation.skipped(self) -> Int {
+internal spec fn Rotation.skipped(self) -> Int {
   @old_front.items().size + @reversed_front.items().size - @pending
 }
 
 // The back has to have one more item than the front, which has `front_size`.
-pub fn Rotation.new(take front: Stack<T>, front_size: Size, take back: Stack<T>) -> Rotation<T> {
+internal fn Rotation.new(
+  take front: Stack<T>,
+  front_size: Size,
+  take back: Stack<T>,
+) -> Rotation<T> {
   proved require front.items().size == front_size and back.items().size == front_size + 1
   claim identical(result.items(), (old front).items() + (old back).items().reversed())
   claim identical(result.pending_items(), (old front).items())
@@ -61,14 +65,14 @@ pub fn Rotation.new(take front: Stack<T>, front_size: Size, take back: Stack<T>)
   }
 }
 
-pub fn Rotation.is_finished(self) -> Bool {
+internal fn Rotation.is_finished(self) -> Bool {
   claim result == (@pending == 0 and @reversals_left() == 0)
 
   @pending == 0 and @old_back.is_empty()
 }
 
 // Moves at most two items. It does nothing once the rotation is finished.
-pub fn Rotation.step(edit self) {
+internal fn Rotation.step(edit self) {
   spec before = old self
 
   claim identical(@items(), before.items())
@@ -88,7 +92,7 @@ pub fn Rotation.step(edit self) {
 }
 
 // Leaves the oldest item out of the new front, because the queue has popped it.
-pub fn Rotation.skip_oldest(edit self) {
+internal fn Rotation.skip_oldest(edit self) {
   proved require @pending > 0
   claim identical(@items(), (old self).items()[1..])
   claim identical(@pending_items(), (old self).pending_items()[1..])
@@ -99,7 +103,7 @@ pub fn Rotation.skip_oldest(edit self) {
 }
 
 // Takes a finished rotation apart, into the new front and the items that were left out of it.
-pub fn Rotation.into_stacks(take self) -> (Stack<T>, Stack<T>) {
+internal fn Rotation.into_stacks(take self) -> (Stack<T>, Stack<T>) {
   proved require @pending == 0 and @reversals_left() == 0
   claim identical(result.0.items(), (old self).items())
   claim result.1.items().size == (old self).skipped()
@@ -108,7 +112,7 @@ pub fn Rotation.into_stacks(take self) -> (Stack<T>, Stack<T>) {
 }
 
 // Turns a list of the queue's front into a list of what the new front will be.
-pub fn Rotation.lend_items(self, edit list: List<read T>) {
+internal fn Rotation.lend_items(self, edit list: List<read T>) {
   from self
   proved require @pending <= list.size and identical(list[..@pending], @pending_items())
   claim identical(list, @items())

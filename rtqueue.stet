@@ -5,8 +5,6 @@
 
 pub module
 
-must only panic explicitly
-
 import ./chunk { Chunk, Pile, Position, most_batches }
 import ./folding { Outcome, appends, fold_collects, fold_of_joined, list_fold }
 import ./hood_melville { LinkedQueue }

@@ -5,38 +5,38 @@
 // however large the T is.
 type Cell<T: Owned> { item: Frozen<T>, below: Stack<T> }
 
-pub type Stack<T: Owned> { top: Frozen<Cell<T>>? }
+internal type Stack<T: Owned> { top: Frozen<Cell<T>>? }
 
 // The list that a stack stands for, top first.
-pub spec fn Stack.items(self) -> [T] {
+internal spec fn Stack.items(self) -> [T] {
   if @top is some(cell) { [cell.item.value] + cell.below.items() } else { [] }
 }
 
-pub fn Stack.new() -> Stack<T> {
+internal fn Stack.new() -> Stack<T> {
   claim result.items().size == 0
 
   Stack { top: none }
 }
 
-pub fn Stack.is_empty(self) -> Bool {
+internal fn Stack.is_empty(self) -> Bool {
   claim result == (@items().size == 0)
 
   @top is none
 }
 
-pub fn Stack.peek(self) -> read T? {
+internal fn Stack.peek(self) -> read T? {
   claim identical(result, @items().first())
 
   (try @top).item.value
 }
 
-pub fn Stack.push(edit self, take item: Frozen<T>) {
+internal fn Stack.push(edit self, take item: Frozen<T>) {
   claim identical(@items(), [(old item).value] + (old self).items())
 
   @top = Frozen.of(Cell { item, below: Stack { top: @top.take() } })
 }
 
-pub fn Stack.pop(edit self) -> Frozen<T>? {
+internal fn Stack.pop(edit self) -> Frozen<T>? {
   claim if result is some(item) {
     identical((old self).items(), [item.value] + @items())
   } else {
@@ -50,7 +50,7 @@ pub fn Stack.pop(edit self) -> Frozen<T>? {
 
 // Pops an item and pushes it on `other`. If no other stack shares the item's cell, the cell is
 // relinked and nothing is allocated.
-pub fn Stack.move_top_to(edit self, edit other: Stack<T>) {
+internal fn Stack.move_top_to(edit self, edit other: Stack<T>) {
   proved require @items().size > 0
   claim identical(@items(), (old self).items()[1..])
   claim identical(other.items(), [(old self).items()[0]] + (old other).items())
@@ -61,7 +61,7 @@ pub fn Stack.move_top_to(edit self, edit other: Stack<T>) {
 }
 
 // Adds a borrow of each item to the list, top first.
-pub fn Stack.lend_top_first(self, edit list: List<read T>) {
+internal fn Stack.lend_top_first(self, edit list: List<read T>) {
   from self
   claim identical(list, old list + @items())
   claim terminates
@@ -78,7 +78,7 @@ pub fn Stack.lend_top_first(self, edit list: List<read T>) {
 }
 
 // Adds a borrow of each item to the list, bottom first.
-pub fn Stack.lend_bottom_first(self, edit list: List<read T>) {
+internal fn Stack.lend_bottom_first(self, edit list: List<read T>) {
   from self
   claim identical(list, old list + @items().reversed())
 

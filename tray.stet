@@ -6,16 +6,16 @@
 import ./folding { list_fold }
 
 // Each item has a Frozen of its own, so that it can be shared even when a T can't be copied.
-pub type Item<T: Owned> = Frozen<T>
+internal type Item<T: Owned> = Frozen<T>
 
 // The item that doesn't fit in a tray makes a batch with those that did.
-pub const batch_size = 8
+internal const batch_size = 8
 
 // Its items are newest first.
-pub type Batch<T: Owned> = [Item<T>; batch_size]
+internal type Batch<T: Owned> = [Item<T>; batch_size]
 
 // Its items are oldest first.
-pub type Tray<T: Owned> =
+internal type Tray<T: Owned> =
   | empty
   | one(Item<T>)
   | two(Item<T>, Item<T>)
@@ -26,7 +26,7 @@ pub type Tray<T: Owned> =
   | seven(Item<T>, Item<T>, Item<T>, Item<T>, Item<T>, Item<T>, Item<T>)
 
 // The list that a tray stands for, oldest first.
-pub spec fn Tray.items(self) -> [T] {
+internal spec fn Tray.items(self) -> [T] {
   match self {
     :empty => []
     :one(a) => [a.value]
@@ -40,7 +40,7 @@ pub spec fn Tray.items(self) -> [T] {
 }
 
 // The list that a batch stands for, oldest first.
-pub spec fn batch_items<T: Owned>(batch: Batch<T>) -> [T] {
+internal spec fn batch_items<T: Owned>(batch: Batch<T>) -> [T] {
   claim result.size == batch_size
   claim every newer in 0..batch_size {
     identical(result[batch_size - 1 - newer], batch[newer].value)
@@ -50,7 +50,7 @@ pub spec fn batch_items<T: Owned>(batch: Batch<T>) -> [T] {
 }
 
 // Folds a batch's items, oldest first.
-pub inline fn fold_batch<T: Owned, A, E>(
+internal inline fn fold_batch<T: Owned, A, E>(
   batch: Batch<T>,
   take initial: A,
   combine: fn(take A, T) -> A fails E,
@@ -73,7 +73,7 @@ pub inline fn fold_batch<T: Owned, A, E>(
 }
 
 // Adds an item. If the tray was full, this empties it and returns the batch.
-pub inline fn Tray.add(edit self, take item: Item<T>) -> Batch<T>? {
+internal inline fn Tray.add(edit self, take item: Item<T>) -> Batch<T>? {
   claim if result is some(batch) {
     identical(batch_items(batch), (old self).items() + [(old item).value]) and @items().size == 0
   } else {
@@ -94,7 +94,7 @@ pub inline fn Tray.add(edit self, take item: Item<T>) -> Batch<T>? {
   none
 }
 
-pub fn Tray.oldest(self) -> read Item<T>? {
+internal fn Tray.oldest(self) -> read Item<T>? {
   claim if result is some(item) {
     identical(@items().first(), some(item.value))
   } else {
@@ -108,7 +108,7 @@ pub fn Tray.oldest(self) -> read Item<T>? {
   }
 }
 
-pub fn Tray.remove_oldest(edit self) {
+internal fn Tray.remove_oldest(edit self) {
   claim identical(@items(), (old self).items()[min(1, (old self).items().size)..])
 
   self = match replace(edit self, :empty) {
@@ -123,7 +123,7 @@ pub fn Tray.remove_oldest(edit self) {
 }
 
 // A borrow of each item, oldest first.
-pub fn Tray.in_order(self) -> List<read T> {
+internal fn Tray.in_order(self) -> List<read T> {
   claim identical(result, @items())
 
   match self {
@@ -139,7 +139,7 @@ pub fn Tray.in_order(self) -> List<read T> {
 }
 
 // Folds a tray's items, oldest first.
-pub inline fn Tray.fold<T: Owned, A, E>(
+internal inline fn Tray.fold<T: Owned, A, E>(
   self,
   take initial: A,
   combine: fn(take A, T) -> A fails E,
