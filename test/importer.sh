@@ -1,5 +1,5 @@
 #!/bin/sh
-# Adds the package to a new program, and proves the queue's claims for that program's own item type,
+# Adds the package to a new program, and proves the queue's claims for that program's own item types,
 # as README.md tells importers to.
 set -eu
 
@@ -44,7 +44,19 @@ fn last_pitch(notes: Queue<Note>) -> F64 {
   notes.fold(0.0, (_, note) => note.pitch)
 }
 
+// Once a program has a claim, the queue's types are proved again for every item type that it uses.
+type Pattern = note(Int) | group(Queue<Pattern>)
+
+fn repeated<T: Owned + Copy>(item: T) -> List<T> {
+  claim identical(result, [item, item])
+
+  (_, rest) = Queue<T>.of([item, item]).push(item).pop() else panic("an item was lost")
+  rest.to_list()
+}
+
 fn main() {
+  Console.print("{repeated(Pattern.group(Queue.new())).size} {repeated(()).size}")
+
   notes = with_note(with_note(Queue.new(), Note { pitch: 440.0 }), Note { pitch: 220.0 })
   Console.print("{listed(notes).size} {without_oldest(notes)?.size else 0} {last_pitch(notes)}")
 
@@ -54,6 +66,7 @@ fn main() {
 END
 
 stet prove
-test "$(stet run)" = "2 1 220
+test "$(stet run)" = "2 2
+2 1 220
 440
 220"
