@@ -124,7 +124,7 @@ spec fn Leftovers.pops_left(self) -> Int { max(@old_front.items().size, @skipped
 
 spec fn Parts.items(self) -> [T] {
   older = if @rotation is some(rotation) { rotation.items() } else { @front.items() }
-  older + @back.items().reversed()
+  older + @back.bottom_first()
 }
 
 // How many more calls can be made before the back holds more than half of the items.

@@ -27,13 +27,13 @@ internal type Rotation<T: Owned> {
 
 // The pending items, oldest first.
 internal spec fn Rotation.pending_items(self) -> [T] {
-  whole_front = @reversed_front.items().reversed() + @old_front.items()
+  whole_front = @reversed_front.bottom_first() + @old_front.items()
   whole_front[whole_front.size - @pending..]
 }
 
 // What the new front will be, oldest first.
 internal spec fn Rotation.items(self) -> [T] {
-  @pending_items() + @old_back.items().reversed() + @new_front.items()
+  @pending_items() + @old_back.bottom_first() + @new_front.items()
 }
 
 // The steps that are left in the first phase.
@@ -51,7 +51,7 @@ internal fn Rotation.new(
   take back: Stack<T>,
 ) -> Rotation<T> {
   proved require front.items().size == front_size and back.items().size == front_size + 1
-  claim identical(result.items(), (old front).items() + (old back).items().reversed())
+  claim identical(result.items(), (old front).items() + (old back).bottom_first())
   claim identical(result.pending_items(), (old front).items())
   claim result.pending == front_size and result.reversals_left() == front_size + 1
   claim result.skipped() == 0

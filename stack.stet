@@ -12,6 +12,15 @@ internal spec fn Stack.items(self) -> [T] {
   if @top is some(cell) { [cell.item.value] + cell.below.items() } else { [] }
 }
 
+// Claims use this in place of `items().reversed()`. That's ordinary code, which the prover can't
+// follow in an importer whose items hold a queue of their own type.
+internal spec fn Stack.bottom_first(self) -> [T] {
+  claim result.size == @items().size
+  claim every at in 0..result.size { identical(result[at], @items()[result.size - 1 - at]) }
+
+  if @top is some(cell) { cell.below.bottom_first() + [cell.item.value] } else { [] }
+}
+
 internal fn Stack.new() -> Stack<T> {
   claim result.items().size == 0
 
@@ -80,7 +89,7 @@ internal fn Stack.lend_top_first(self, edit list: List<read T>) {
 // Adds a borrow of each item to the list, bottom first.
 internal fn Stack.lend_bottom_first(self, edit list: List<read T>) {
   from self
-  claim identical(list, old list + @items().reversed())
+  claim identical(list, old list + @bottom_first())
 
   start = list.size
   @lend_top_first(edit list)
