@@ -30,24 +30,24 @@ test "an empty loop and a copy both count as work" {
 
 // Checks each call as it's made, since a slow one could keep a long run from ever finishing. The
 // slowest takes 394 steps and 728 bytes, and this leaves room for Stet to count differently.
-fn Work.raise_to(edit self, other: Work) {
-  expect other.steps <= 600 and other.bytes <= 1024
-  @steps = max(@steps, other.steps)
-  @bytes = max(@bytes, other.bytes)
+fn add_cost(edit costs: Set<Work>, call: fn()) {
+  work = work_of(call)
+  expect work.steps <= 600 and work.bytes <= 1024
+  costs.add(work)
 }
 
-// The most work that any one call has done.
-data Worst { push: Work = Work {}, pop: Work = Work {}, peek: Work = Work {} }
+// Each amount of work that a call has done. The greatest alone would hide a cheap call that grows.
+data Costs { push: Set<Work> = Set(), pop: Set<Work> = Set(), peek: Set<Work> = Set() }
 
 // Tries each call on a version that stays in use, so the work includes copying it.
-fn Worst.try_calls(edit self, version: Queue<Int>) {
-  @push.raise_to(work_of(() => { _ = version.push(0) }))
-  @pop.raise_to(work_of(() => { _ = version.pop() }))
-  @peek.raise_to(work_of(() => { _ = version.peek() }))
+fn Costs.try_calls(edit self, version: Queue<Int>) {
+  add_cost(edit @push, () => { _ = version.push(0) })
+  add_cost(edit @pop, () => { _ = version.pop() })
+  add_cost(edit @peek, () => { _ = version.peek() })
 }
 
 // Pushes and then pops in each round, and tries every version on the way.
-fn Worst.run(edit self, edit queue: Queue<Int>, rounds: Int, pushes: Int = 0, pops: Int = 0) {
+fn Costs.run(edit self, edit queue: Queue<Int>, rounds: Int, pushes: Int = 0, pops: Int = 0) {
   for _ in 0..rounds {
     for _ in 0..pushes {
       queue = queue.push(0)
@@ -63,29 +63,29 @@ fn Worst.run(edit self, edit queue: Queue<Int>, rounds: Int, pushes: Int = 0, po
 }
 
 // Fills a queue, turns it over and drains it, which meets every stage of its rotations.
-fn worst_with(size: Int) -> Worst {
-  var worst = Worst {}, queue = Queue<Int>.new()
-  worst.run(edit queue, size, pushes: 1)
-  worst.run(edit queue, size, pushes: 1, pops: 1)
-  worst.run(edit queue, size, pops: 1)
-  worst
+fn costs_with(size: Int) -> Costs {
+  var costs = Costs {}, queue = Queue<Int>.new()
+  costs.run(edit queue, size, pushes: 1)
+  costs.run(edit queue, size, pushes: 1, pops: 1)
+  costs.run(edit queue, size, pops: 1)
+  costs
 }
 
-// A queue of 16 chunks already has the slowest calls. The sizes are whole chunks, so that each
-// queue ends with the same pile, which is as large as a pile can be.
+// A queue of 16 chunks already takes every path through a call. The sizes are whole chunks, so that
+// each queue ends with the same pile, which is as large as a pile can be.
 const small_size = 16 * 256
 
-test "no call does more work in a queue of 260,000 items than in one of 4,000" {
+test "calls cost the same in a queue of 260,000 items as in one of 4,000" {
   set_time_limit(120s)
-  expect worst_with(64 * small_size) == worst_with(small_size)
+  expect costs_with(64 * small_size) == costs_with(small_size)
 }
 
 data Run { rounds: u8, pushes: RunLength, pops: RunLength }
 type RunLength = Int where 0 <= it <= 8
 
 test "every call does little work, in any mix of pushes and pops" (runs: [Run; 6]) {
-  var worst = Worst {}, queue = Queue<Int>.new()
-  for Run { rounds, pushes, pops } in runs { worst.run(edit queue, rounds, pushes, pops) }
+  var costs = Costs {}, queue = Queue<Int>.new()
+  for Run { rounds, pushes, pops } in runs { costs.run(edit queue, rounds, pushes, pops) }
 }
 
 // The two largest sizes are in the first and second phases of a rotation of 511 chunks.
