@@ -1,0 +1,43 @@
+// Measures the memory that a queue holds. The claims say that a rotation's leftovers are gone in
+// time, but not that they go a little at a time, or that nothing else keeps popped items.
+import runtime
+import tasks
+import ./rtqueue { Queue }
+
+const chunk_size = 256
+
+// This is only exact inside a task that has a limit on its memory.
+fn bytes_left() -> Int {
+  runtime.read(:memory_left) else panic("memory isn't being counted")
+}
+
+fn bytes_per_chunk() -> Int {
+  before = bytes_left()
+  queue = Queue.of(List.filled(8 * chunk_size, 0))
+  held = before - bytes_left()
+
+  // If items stopped being counted, the test would pass whatever the queue did.
+  expect held >= 8 * queue.size
+  held / 8
+}
+
+fn fill_turn_over_and_drain(size: Int) {
+  chunk_bytes = bytes_per_chunk()
+  at_start = bytes_left()
+
+  var queue = Queue.of(List.filled(size, 0))
+  for round in 0..4 * size {
+    before = bytes_left()
+    if round < 3 * size { queue = queue.push(0) }
+    (_, rest) = queue.pop() else panic("an item was lost")
+    queue = rest
+
+    expect bytes_left() - before <= 4 * chunk_bytes
+    expect at_start - bytes_left() <= (2 * queue.size / chunk_size + 2) * chunk_bytes
+  }
+}
+
+test "popped items don't pile up, and are freed a few chunks at a time" {
+  size = each(5, 300, 4000, 20_000)
+  tasks.isolated(limits: tasks.Limits { memory: 1 << 26 }, () => fill_turn_over_and_drain(size))
+}
