@@ -25,6 +25,11 @@ fn Version.expect_agreement(self) {
   expect @queue.fold(List<Int>(), (visited, item) => visited + [item]) == @model
   expect @queue.to_list() == @model
 
+  // The fold's claims leave out a closure that edits a variable.
+  var seen = List<Int>()
+  @queue.fold((), (_, item) => seen.push(item))
+  expect seen == @model
+
   // An empty queue keeps no items alive.
   if @queue.is_empty() {
     Parts { chunks, pile, tray, .. } = @queue.parts
