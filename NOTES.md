@@ -4,7 +4,12 @@
 - **SPEC.md asks for any element type, and Stet allows nearly any.** Versions share their elements,
   and the language can't share a value that borrows (a `Str`), that has a cleanup (an open file) or
   that must be finished. The compiler refuses a queue of those, so queue a `Text` or an id instead.
-  Nothing else is asked: an element needn't be copyable, comparable or printable.
+  An element needn't be copyable, comparable or printable.
+- **A program that has claims can't be released if it queues stored functions.** It builds and
+  runs, but Stet proves the claims on the queue's types again for each element type, and can't for
+  one that holds a function. Queue a variant that says what to do instead. Should the package drop
+  its types' claims and its `proved require` lines to allow it? Every importer's proof would then
+  have to carry the fact that its queue is valid.
 
 ## Rules that must always hold
 1. Elements come out in the order they went in, and none is lost or comes out twice.
