@@ -1,0 +1,85 @@
+#!/bin/sh
+# Releases a program that queues stored functions, and has a claim that never sees a queue. Run it
+# from the package's folder. The first run takes minutes, while Stet tries claims that it can't prove
+# for functions, and doesn't need.
+set -eu
+
+package=$PWD
+program=$(mktemp -d)
+trap 'rm -rf "$program"' EXIT
+stet new "$program/simulator" tool empty
+cd "$program/simulator"
+stet add "$package" local/rtqueue
+
+cat > src/main.stet <<'END'
+import local/rtqueue { Queue }
+
+data Effect { apply: fn(Int) -> Int }
+type Event = tick | call(fn(Int) -> Int)
+
+fn unchanged(n: Int) -> Int {
+  claim result == n
+
+  n
+}
+
+// Store none of these with an argument, as in `plus(_, 3)`, or the prover would find them easy.
+fn halved(n: Int) -> Int { n / 2 }
+fn plus_three(n: Int) -> Int { n + 3 }
+fn plus_one(n: Int) -> Int { n + 1 }
+
+fn applied(effects: Queue<Effect>) -> Int { effects.fold(100, (n, effect) => effect.apply(n)) }
+
+fn queue_effects() {
+  effects = Queue<Effect>.new()
+    .push(Effect { apply: halved })
+    .push(Effect { apply: plus_three })
+    .push(Effect { apply: halved })
+  before = applied(effects)
+  (_, rest) = effects.pop() else panic("an item was lost")
+  Console.print("{before} {applied(rest)} {applied(effects)}")
+}
+
+fn composed(steps: Queue<fn(Int) -> Int>) -> Int { steps.fold(100, (n, step) => step(n)) }
+
+fn queue_functions() {
+  steps = Queue<fn(Int) -> Int>.new().push(halved).push(plus_three).push(halved)
+  before = composed(steps)
+  (popped, rest) = steps.pop() else panic("an item was lost")
+  step: fn(Int) -> Int = popped
+  Console.print("{before} {composed(rest)} {composed(steps)} {step(100)}")
+}
+
+fn played(events: Queue<Event>) -> Int {
+  events.fold(0, (n, event) => if event is :call(step) { step(n) } else { n })
+}
+
+fn queue_events() {
+  var events = Queue<Event>.new()
+  for _ in 0..500 { events = events.push(:tick).push(:call(plus_one)) }
+  before = played(events)
+  for _ in 0..300 { events = (events.pop() else panic("an item was lost")).1 }
+  Console.print("{before} {played(events)}")
+}
+
+fn make_other_calls() {
+  effects = Queue.of([Effect { apply: plus_three }, Effect { apply: halved }])
+  oldest = effects.peek() else panic("an item was lost")
+  Console.print("{oldest.apply(100)} {effects.to_list().size} {effects.is_empty()}")
+}
+
+fn main() {
+  queue_effects()
+  queue_functions()
+  queue_events()
+  make_other_calls()
+  Console.print("{unchanged(7)}")
+}
+END
+
+stet release
+test "$(out/main)" = "26 51 26
+26 51 26 50
+500 350
+103 2 false
+7"
