@@ -1,0 +1,18 @@
+#!/bin/sh
+# A program with any claim has to prove the claims on the queue's types, and its `proved require`
+# lines, for each item type that it uses. No item type can get in the way if those proofs only count
+# items. So this releases a program on a copy of the package that never says which items it holds.
+set -eu
+
+package=$PWD
+copy=$(mktemp -d)
+trap 'rm -rf "$copy"' EXIT
+mkdir "$copy/rtqueue"
+cp ./*.stet "$copy/rtqueue"
+cd "$copy/rtqueue"
+
+# Each `identical(…)` becomes `true`. The other modules only compare whole chunks.
+perl -0pi -e 's/identical(\((?:[^()]++|(?1))*\))/true/g' \
+  rtqueue.stet chunk.stet tray.stet folding.stet
+
+"$package/slow/functions.sh"
