@@ -31,7 +31,9 @@ fn main() {
 | `fold(initial, combine)` | The result of `combine(so_far, item)` over the items, oldest first. It stops if `combine` fails | linear |
 | `Queue.of(list)`, `to_list()` | A queue of a list's items, and a list of a queue's | linear |
 
-Items are shared between versions, so they needn't be copyable, except for `to_list`. That's why `pop` returns a `Frozen<T>`: read its fields directly, or the whole item as `.value`. If the item has a field named `value`, write `knob: Knob = popped` first. Stet can't share a value that borrows, has a cleanup or must be finished, so queue a `Text` and not a `Str`, and an id and not an open file. If your program has claims, queue a variant and not a stored function, since Stet can't prove the queue for those and refuses the release.
+Items are shared between versions, so they needn't be copyable, except for `to_list`. That's why `pop` returns a `Frozen<T>`: read its fields directly, or the whole item as `.value`. If the item has a field named `value`, write `knob: Knob = popped` first. Stet can't share a value that borrows, has a cleanup or must be finished, so queue a `Text` and not a `Str`, and an id and not an open file.
+
+Stored functions can be queued too. To call one that you've popped, write `step: fn(Int) -> Int = popped` first. If your program has claims, its first release may take a few minutes, while Stet tries some of the queue's claims that it can't prove for functions, and doesn't need.
 
 demo/main.stet is a small backtracking simulator. To try it, run `stet build demo/main.stet -o tmp/demo && tmp/demo`.
 
@@ -73,7 +75,7 @@ The compiler also checks that peeking and copying a version allocate nothing.
 ### For which item types
 Stet proves generic code for one type at a time. All of the above is proved here for queues of `Int`, of `Text`, and of a record that holds a float and a Map and can't be copied, which has no `to_list`. For each, a fold is proved with any closure whose result is an `Int`. proved.stet lists the types.
 
-**None of it is proved for your own type until you ask.** The queue can't look inside an item, so no claim depends on what an item is, though the proofs fail for one that holds a stored function. To have one proved for your type, or for your closure, claim it of a function that makes the call, and run `stet prove`. `items()` is the list that a version stands for:
+**None of it is proved for your own type until you ask.** The queue can't look inside an item, so no claim depends on what an item is, though proofs about which items it holds may fail for stored functions. That only stops a release if a claim of yours relies on them. To have one proved for your type, or for your closure, claim it of a function that makes the call, and run `stet prove`. `items()` is the list that a version stands for:
 
 ```stet
 fn with_note(notes: Queue<Note>, take note: Note) -> Queue<Note> {
@@ -83,11 +85,12 @@ fn with_note(notes: Queue<Note>, take note: Note) -> Queue<Note> {
 }
 ```
 
-test/importer.sh does that in a separate program, for `push`, `pop`, `to_list` and `fold`. test/release.sh checks that a program with no claims is released without proving any of the queue's.
+test/importer.sh does that in a separate program, for `push`, `pop`, `to_list` and `fold`.
 
 ## What's only tested
 - **That a push, pop or peek does a bounded amount of work.** work.tests counts the steps, including every loop's passes, and the bytes allocated by each call on every version as a queue fills, turns over and drains. The costs that each call can have must be exactly the same with 260,000 items as with 4,000, and every call has to stay under a fixed limit, in random mixes too. Freeing isn't counted, and work that only began in a longer queue wouldn't be noticed.
 - **That popped items are freed steadily.** As queues of up to 20,000 items turn over and drain, memory.tests checks that no push and pop free more than four chunks, and that a queue holds at most twice what its items need, plus two chunks.
 - **That `fold`, `of` and `to_list` take linear time.** work.tests limits their steps for each item. test/large.stet also reuses, folds and frees queues of millions of items, on several cores.
 - **That a change to one version leaves the others alone.** Stet's values guarantee it, and the proofs take that for granted. The tests compare versions with lists after their descendants have been made: every sequence of up to 13 calls, shorter ones where a chunk fills and the front runs out, and random trees that span many chunks.
+- **That a program is released whatever it queues.** With no claims, it proves none of the queue's (test/release.sh). With a claim that has nothing to do with a queue, it needs no proof that compares its items (test/counts.sh). slow/functions.sh releases such a program that queues functions. The gate only runs that on a copy with fewer claims, so run it yourself after changing one.
 - **A fold whose closure edits a variable or uses a port.** It runs the same code as any other fold.

@@ -13,12 +13,20 @@ internal type Position = Int where 0 <= it < most_batches * batch_size
 type Link<T: Owned> { batch: Batch<T>, older: Frozen<Link<T>>? }
 
 internal type Pile<T: Owned> { newest: Frozen<Link<T>>?, internal readonly batch_count: Size }
-  claim @items().size == @batch_count * batch_size
+  claim @batch_count == link_count(@newest)
   claim @batch_count <= most_batches
 
 // Its links are newest first, so that dropping them in order doesn't recurse.
 internal type Chunk<T: Owned> { links: List<Frozen<Link<T>>> }
   claim 1 <= @links.size <= most_batches
+
+internal spec fn Chunk.count(self) -> Int { @links.size * batch_size }
+
+spec fn link_count<T: Owned>(newest: Frozen<Link<T>>?) -> Int {
+  claim result >= 0
+
+  if newest is some(link) { link_count(link.older) + 1 } else { 0 }
+}
 
 // These are the lists that a pile and a chunk stand for, oldest first.
 
@@ -27,6 +35,8 @@ internal spec fn Pile.items(self) -> [T] { linked_items(@newest) }
 internal spec fn Chunk.items(self) -> [T] { listed_items(@links) }
 
 spec fn linked_items<T: Owned>(newest: Frozen<Link<T>>?) -> [T] {
+  claim result.size == link_count(newest) * batch_size
+
   link = newest else return []
   linked_items(link.older) + batch_items(link.batch)
 }
@@ -133,6 +143,7 @@ internal inline fn Pile.fold<T: Owned, A, E>(
 
 internal fn Chunk.of(pile: Pile<T>) -> Chunk<T> {
   proved require pile.batch_count > 0
+  claim result.count() == pile.batch_count * batch_size
   claim identical(result.items(), pile.items())
 
   var links = List<Frozen<Link<T>>>()
@@ -141,6 +152,7 @@ internal fn Chunk.of(pile: Pile<T>) -> Chunk<T> {
   var rest: read Frozen<Link<T>> = pile.newest else return Chunk { links }
   loop {
     // What's left and what's been listed make up the whole pile.
+    invariant link_count(some(rest)) + links.size == pile.batch_count
     invariant identical(linked_items(some(rest)) + listed_items(links), pile.items())
     decreases pile.batch_count - links.size
 
@@ -150,14 +162,14 @@ internal fn Chunk.of(pile: Pile<T>) -> Chunk<T> {
 }
 
 internal fn Chunk.size(self) -> Size {
-  claim result == @items().size and result > 0
+  claim result == @count() and result > 0
 
   @links.size * batch_size
 }
 
 // The item that has `newer` items after it.
 internal inline fn Chunk.item(self, newer: Size) -> read Item<T> {
-  proved require newer < @items().size
+  proved require newer < @count()
   claim identical(result.value, @items()[@items().size - 1 - newer])
 
   proof listed_item(@links, newer)
@@ -173,7 +185,7 @@ internal fn Chunk.fold<T: Owned, A, E>(
 ) -> A fails E {
   spec start = Outcome<A, E>.so_far(old initial)
   spec items = @items().last_items(count)
-  proved require count <= @items().size
+  proved require count <= @count()
   claim if succeeds { identical(list_fold(items, start, combine), :so_far(result)) }
   claim if fails problem {
     identical(list_fold(items, start, combine), :stopped(problem))

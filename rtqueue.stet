@@ -10,8 +10,11 @@ import ./folding { Outcome, appends, fold_collects, fold_of_joined, list_fold }
 import ./hood_melville { LinkedQueue }
 import ./tray { Item, Tray, batch_size }
 
+// A program with any claim proves the types' claims and each `proved require` again, for its own
+// items. The prover can't compare lists of some items, such as functions. So here and in chunk.stet
+// those only count, and a function claims its count apart from its items. test/counts.sh checks it.
 pub type Queue<T: Owned> { parts: Parts<T>, pub readonly size: Size }
-  claim @size == @parts.items().size
+  claim @size == @parts.count()
   claim @parts.is_settled()
 
 // A rotation costs far more than the rest of a call, so it moves whole chunks of items, and few
@@ -36,7 +39,11 @@ type Parts<T: Owned> {
 type Chunks<T: Owned> { front: Frozen<Chunk<T>>, waiting: LinkedQueue<Chunk<T>> }
 
 // The plain list that a version stands for, oldest first. The claims are written in terms of it.
-pub spec fn Queue.items(self) -> [T] { @parts.items() }
+pub spec fn Queue.items(self) -> [T] {
+  claim result.size == @size
+
+  @parts.items()
+}
 
 // A call makes at most one chunk and advances the rotation by one call's worth. It walks nothing
 // but the pile that becomes that chunk. This only counts calls of the functions that it names, so
@@ -229,6 +236,7 @@ inline fn fold_chunks<T: Owned, A, E>(
 
 inline fn Parts.oldest(self) -> read Item<T>? {
   proved require @is_settled()
+  claim (result is none) == (@count() == 0)
   claim if result is some(item) {
     identical(@items().first(), some(item.value))
   } else {
@@ -244,8 +252,9 @@ inline fn Parts.oldest(self) -> read Item<T>? {
 
 fn Parts.with_pile_as_chunk(take self) -> Parts<T> {
   proved require @pile.batch_count > 0
-  proved require if @chunks is some(chunks) { @behind_oldest < chunks.front.items().size }
-  claim identical(result.items(), (old self).items()) and result.is_settled()
+  proved require if @chunks is some(chunks) { @behind_oldest < chunks.front.count() }
+  claim result.count() == (old self).count() and result.is_settled()
+  claim identical(result.items(), (old self).items())
 
   chunk = Chunk.of(replace(edit @pile, Pile.new()))
   if @chunks.take() is some(chunks) {
@@ -261,8 +270,9 @@ fn Parts.with_pile_as_chunk(take self) -> Parts<T> {
 
 // Removes an item that's in the tray, or is the last in the front chunk.
 fn Parts.without_oldest(take self) -> Parts<T> {
-  proved require @is_settled() and @behind_oldest == 0 and @items().size > 0
-  claim identical(result.items(), (old self).items()[1..]) and result.is_settled()
+  proved require @is_settled() and @behind_oldest == 0 and @count() > 0
+  claim result.count() == (old self).count() - 1 and result.is_settled()
+  claim identical(result.items(), (old self).items()[1..])
 
   chunks = @chunks.take() else {
     @tray.remove_oldest()
@@ -280,26 +290,41 @@ fn Parts.without_oldest(take self) -> Parts<T> {
 }
 
 spec fn Parts.items(self) -> [T] {
+  claim if @is_settled() { result.size == @count() }
+
   newer = @pile.items() + @tray.items()
   chunks = @chunks else return newer
   chunks.front.items().last_items(@behind_oldest + 1) + joined(chunks.waiting.items()) + newer
 }
 
 spec fn joined<T: Owned>(chunks: [Chunk<T>]) -> [T] {
-  // So the count of chunks can't overflow before the count of items does.
-  claim result.size >= chunks.size by { no_chunk_is_empty(chunks) }
+  claim result.size == total_count(chunks) by { counts_add_up(chunks) }
 
   chunks.flat_map(chunk => chunk.items())
 }
 
-proof fn no_chunk_is_empty<T: Owned>(chunks: [Chunk<T>]) {
-  claim chunks.flat_map(chunk => chunk.items()).size >= chunks.size
+proof fn counts_add_up<T: Owned>(chunks: [Chunk<T>]) {
+  claim chunks.flat_map(chunk => chunk.items()).size == total_count(chunks)
 
-  if chunks.size > 0 { no_chunk_is_empty(chunks[..chunks.size - 1]) }
+  if chunks.size > 0 { counts_add_up(chunks[..chunks.size - 1]) }
+}
+
+// How many items there are, worked out without looking at any.
+spec fn Parts.count(self) -> Int {
+  newer = @pile.batch_count * batch_size + @tray.count()
+  chunks = @chunks else return newer
+  @behind_oldest + 1 + total_count(chunks.waiting.items()) + newer
+}
+
+spec fn total_count<T: Owned>(chunks: [Chunk<T>]) -> Int {
+  // So the count of chunks can't overflow before the count of items does.
+  claim result >= chunks.size
+
+  chunks.sum(chunk => chunk.count())
 }
 
 // Whether the oldest item is where `oldest` looks for it, and the pile has room.
 spec fn Parts.is_settled(self) -> Bool {
   chunks = @chunks else return @behind_oldest == 0 and @pile.batch_count == 0
-  @behind_oldest < chunks.front.items().size and @pile.batch_count < most_batches
+  @behind_oldest < chunks.front.count() and @pile.batch_count < most_batches
 }

@@ -25,8 +25,23 @@ internal type Tray<T: Owned> =
   | six(Item<T>, Item<T>, Item<T>, Item<T>, Item<T>, Item<T>)
   | seven(Item<T>, Item<T>, Item<T>, Item<T>, Item<T>, Item<T>, Item<T>)
 
+internal spec fn Tray.count(self) -> Int {
+  match self {
+    :empty => 0
+    :one(_) => 1
+    :two(_, _) => 2
+    :three(_, _, _) => 3
+    :four(_, _, _, _) => 4
+    :five(_, _, _, _, _) => 5
+    :six(_, _, _, _, _, _) => 6
+    :seven(_, _, _, _, _, _, _) => 7
+  }
+}
+
 // The list that a tray stands for, oldest first.
 internal spec fn Tray.items(self) -> [T] {
+  claim result.size == @count()
+
   match self {
     :empty => []
     :one(a) => [a.value]
@@ -82,6 +97,8 @@ internal inline fn Tray.add(edit self, take item: Item<T>) -> Batch<T>? {
     identical(@items(), (old self).items() + [(old item).value])
   }
 
+  claim @count() + (if result is none { 0 } else { batch_size }) == (old self).count() + 1
+
   self = match replace(edit self, :empty) {
     :empty => :one(item)
     :one(a) => :two(a, item)
@@ -103,6 +120,8 @@ internal fn Tray.oldest(self) -> read Item<T>? {
     @items().size == 0
   }
 
+  claim (result is none) == (@count() == 0)
+
   match self {
     :empty => none
     :one(a) | :two(a, _) | :three(a, _, _) | :four(a, _, _, _) => a
@@ -112,6 +131,7 @@ internal fn Tray.oldest(self) -> read Item<T>? {
 
 internal fn Tray.remove_oldest(edit self) {
   claim identical(@items(), (old self).items()[min(1, (old self).items().size)..])
+  claim @count() == max((old self).count() - 1, 0)
 
   self = match replace(edit self, :empty) {
     :empty | :one(_) => :empty
