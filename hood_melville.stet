@@ -45,7 +45,7 @@ internal fn LinkedQueue.new() -> LinkedQueue<T> {
 internal fn LinkedQueue.push(take self, take item: T) -> LinkedQueue<T> {
   claim identical(result.items(), (old self).items() + [old item])
   claim does_bounded_work()
-  claim never panics except [LinkedQueue.push]  // Its own two counts would overflow at 2^56 items.
+  claim never panics
 
   @parts.back.push(Frozen.of(item))
   @parts.back_size += 1

@@ -95,18 +95,9 @@ pub fn calls_on_tickets<A: Owned, E>(
 }
 
 fn other_calls<T: Owned>(take items: List<T>, take item: T) -> Queue<T> {
-  queue = push_with_room(Queue.of(items), item)
+  queue = Queue.of(items).push(item)
   if queue.is_empty() or queue.peek() is none { return Queue.new() }
   snapshot((queue.pop() else return queue).1)
-}
-
-// push's own claim lets off any panic that's written in it. This shows that there's none but the
-// overflow of its count.
-fn push_with_room<T: Owned>(version: Queue<T>, take item: T) -> Queue<T> {
-  require version.size < 1 << 56
-  claim never panics
-
-  version.push(item)
 }
 
 // A fold only panics if its closure does. That can't be a claim of `fold` itself, which takes

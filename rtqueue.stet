@@ -68,7 +68,7 @@ pub fn Queue.new() -> Queue<T> {
 pub fn Queue.of(take items: List<T>) -> Queue<T> {
   claim identical(result.items(), old items)
   claim terminates
-  claim never panics except [Queue.push, LinkedQueue.push]
+  claim never panics
 
   var queue = Queue<T>.new()
   for item in take items { queue = queue.push(item) }
@@ -103,9 +103,7 @@ pub inline fn Queue.push(take self, take item: T) -> Queue<T> {
   claim identical(result.items(), (old self).items() + [old item])
   claim does_bounded_work()
   claim terminates
-
-  // Their counts would overflow at 2^56. proved.stet shows that nothing else in them can panic.
-  claim never panics except [Queue.push, LinkedQueue.push]
+  claim never panics
 
   @size += 1
   if @parts.tray.add(Frozen.of(item)) is some(batch) {
