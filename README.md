@@ -37,6 +37,23 @@ Stored functions can be queued too. To call one that you've popped, write `step:
 
 demo/main.stet is a small backtracking simulator. To try it, run `stet build demo/main.stet -o tmp/demo && tmp/demo`.
 
+### Under `must not panic`
+A push needs no check of the size:
+
+```stet
+must not panic
+
+import local/rtqueue { Queue }
+
+fn main() {
+  var notes = Queue<Int>.new()
+  for note in 0..10 { notes = notes.push(note) }
+  Console.print("{notes.size} notes, from {notes.peek() else -1}")  // 10 notes, from 0
+}
+```
+
+A push past 2^56 items, which no machine has room for, would stop the program as out of memory, as a full List does. Your release lists that as the opt-out `prelude.out_of_memory`. If your package.stet says `nobody may use other opt-outs`, add `only deps/local.rtqueue may use prelude.out_of_memory`. test/no_panic.sh releases this example, with and without those lines.
+
 ## How it works
 It follows Hood and Melville, but rotates chunks of 256 items instead of single ones. A push puts its item in the version itself, until eight make a batch, and 32 batches make a chunk. A pop counts down through the front chunk. So in a long queue, only one call in 256 goes any further. rtqueue.stet has a diagram.
 
@@ -66,7 +83,7 @@ The two larger versions are reused at their worst, where every push makes a chun
 ## What's proved
 - **Every version behaves like a plain list.** `push` adds to its back, `pop` and `peek` give its first item, and they give none only if it's empty. `size`, `is_empty`, `of` and `to_list` agree with that list.
 - **A fold takes the items in the order that popping would,** even in mid-rotation. It returns what folding that list would, or fails with the closure's first failure. This covers closures that edit nothing they've captured and use no ports.
-- **Every call ends, and none panics,** unless a queue would pass 2^56 items, or a fold's closure panics or never ends. The proofs assume that memory doesn't run out.
+- **Every call ends, and none panics,** unless a fold's closure panics or never ends. The proofs assume that memory doesn't run out, and a push past 2^56 items counts as that.
 - **A push, pop or peek changes only a few cells.** On any version, it makes at most one chunk, of at most 32 batches. It adds at most one cell to the linked stacks, moves at most four between them, removes at most three, and never calls the functions that walk a stack or fold a chunk. This counts calls of those functions, so it wouldn't notice a new loop. The limit on all of a call's work is only tested.
 - **A rotation's leftovers are gone before the next one starts,** and an empty queue is identical to a new one, so it holds no items.
 

@@ -2,6 +2,10 @@
 import ./rotation { Rotation }
 import ./stack { Stack }
 
+// The largest Size. No machine has room for that many items, so a push past it stops as a full List
+// does. A guard on the count would keep programs under `must not panic` from pushing.
+internal const most_items = 1 << 56
+
 internal type LinkedQueue<T: Owned> { parts: Parts<T>, internal readonly size: Size }
   claim @size == @parts.items().size
   claim @parts.is_on_schedule(calls_behind: 0)
@@ -47,6 +51,7 @@ internal fn LinkedQueue.push(take self, take item: T) -> LinkedQueue<T> {
   claim does_bounded_work()
   claim never panics
 
+  if @size >= most_items { out_of_memory() }
   @parts.back.push(Frozen.of(item))
   @parts.back_size += 1
   @size += 1

@@ -7,7 +7,7 @@ pub module
 
 import ./chunk { Chunk, Pile, Position, most_batches }
 import ./folding { Outcome, appends, fold_collects, fold_of_joined, list_fold }
-import ./hood_melville { LinkedQueue }
+import ./hood_melville { LinkedQueue, most_items }
 import ./tray { Item, Tray, batch_size }
 
 // A program with any claim proves the types' claims and each `proved require` again, for its own
@@ -105,6 +105,7 @@ pub inline fn Queue.push(take self, take item: T) -> Queue<T> {
   claim terminates
   claim never panics
 
+  if @size >= most_items { out_of_memory() }
   @size += 1
   if @parts.tray.add(Frozen.of(item)) is some(batch) {
     @parts.pile.add(batch)
@@ -315,8 +316,7 @@ spec fn Parts.count(self) -> Int {
 }
 
 spec fn total_count<T: Owned>(chunks: [Chunk<T>]) -> Int {
-  // So the count of chunks can't overflow before the count of items does.
-  claim result >= chunks.size
+  claim result >= chunks.size  // No chunk is empty.
 
   chunks.sum(chunk => chunk.count())
 }

@@ -1,5 +1,5 @@
 #!/bin/sh
-# Releases a program that pushes under `must not panic`, and never checks a queue's size.
+# Releases README.md's program that pushes under `must not panic`, and never checks a queue's size.
 set -eu
 
 package=$PWD
@@ -23,3 +23,10 @@ END
 
 stet release
 test "$(out/main)" = "10 notes, from 0"
+
+# A program that bans opt-outs needs just the line that README.md gives.
+sed -i '/^limits /a\
+  only deps/local.rtqueue may use prelude.out_of_memory\
+  nobody may use other opt-outs' package.stet
+grep 'other opt-outs' package.stet
+stet release
