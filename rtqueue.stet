@@ -161,8 +161,10 @@ pub fn Queue.fold<T: Owned, A, E>(self, take initial: A, combine: fn(take A, T) 
     // The items are four lists end to end, and each is folded from where the last left off.
     spec front = chunks.front.items().last_items(@parts.behind_oldest + 1)
     spec waiting = joined(chunks.waiting.items())
-    proof fold_of_joined(front, waiting, start, combine)
+    proof fold_of_joined(front, waiting, start, combine)  // This joins the older two.
     proof fold_of_joined(front + waiting, @parts.pile.items() + @parts.tray.items(), start, combine)
+
+    // This joins the newer two.
     proof fold_of_joined(
       @parts.pile.items(),
       @parts.tray.items(),

@@ -1,7 +1,7 @@
 #!/bin/sh
 # Releases a program that queues stored functions, and has a claim that never sees a queue. Run it
-# from the package's folder. The first run takes minutes, while Stet tries claims that it can't prove
-# for functions, and doesn't need.
+# from the package's folder. The first run takes minutes, while Stet tries claims that it can't
+# prove for functions, and doesn't need.
 set -eu
 
 package=$PWD
