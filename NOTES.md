@@ -1,7 +1,12 @@
 # Notes
 
 ## Open questions
-None.
+- When is a version's scoring function the register's own? Stet can only compare functions by `==`,
+  which also holds if their stored arguments are 0.0 and -0.0, or Sets or Maps in different orders.
+  A function that scores by such a difference can't be noticed in constant time. So the promise that
+  equal items get the same score is taken to cover functions that are `==`. If it's broken, equal
+  versions may get different ids, but unequal ones never share one. The alternative is to spend
+  linear time on every version whose function stores an argument.
 
 ## Rules that must always hold
 1. Elements come out in the order they went in, and none is lost or comes out twice.
@@ -14,10 +19,19 @@ None.
 6. Whether my program can be released doesn't depend on its having a claim that has nothing to do
    with a queue, whatever it queues.
 7. My own proofs never have to say that a queue is valid.
+8. Two versions are equal exactly when the lists of their items would be, however they were reached
+   and scored. Different sizes are told apart in constant time, and the rest in linear time.
+9. A fingerprint depends only on the scores of the items now queued, in their order. It's the same
+   in every run, and takes constant time.
+10. Two versions get the same id from a register exactly when they're equal, whatever their
+    histories and fingerprints, and an id never changes.
+11. Rules 1 to 7 also hold for a queue with a fingerprint, apart from what my scoring function does.
+12. A plain queue asks nothing of its items, and pays no time or memory for fingerprints.
 
 ## Other rules
 - A popped item may stay in memory for a while, because the rest of its chunk of up to 256 is still
   queued, or a rotation or its leftovers refer to that chunk. Later pushes and pops release it, and
   an empty queue holds no items.
-- Queues can't be compared with `==`, since equal contents may be at different stages of a rotation.
-  Compare their `to_list()`.
+- A version that isn't equal to itself, such as one that holds a NaN, gets a new id each time it's
+  entered, and looking it up gives none.
+- A register keeps the first version that got each id, and so its items, until it's dropped.
