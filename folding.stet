@@ -56,3 +56,27 @@ internal proof fn fold_collects<T: Owned + Copy, E>(
 
   if items.size > 0 { fold_collects(items[..items.size - 1], append) }
 }
+
+// The next two say the same of a list of borrows, whose items needn't be copyable.
+
+internal spec fn lends<T: Owned, E>(
+  lend: fn(take List<read T>, T) -> List<read T> fails E,
+) -> Bool {
+  every list: List<read T> {
+    every item: T {
+      if lend(list, item) returns longer { identical(longer, list + [item]) }
+    }
+  }
+}
+
+internal proof fn fold_lends<T: Owned, E>(
+  items: [T],
+  lend: fn(take List<read T>, T) -> List<read T> fails E,
+) {
+  require lends(lend)
+  claim if list_fold(items, Outcome<List<read T>, E>.so_far([]), lend) is :so_far(list) {
+    identical(list, items)
+  }
+
+  if items.size > 0 { fold_lends(items[..items.size - 1], lend) }
+}

@@ -111,3 +111,15 @@ fn fold_with<T: Owned, A, E>(
 
   version.fold(initial, combine)
 }
+
+// A Ticket can't be compared, so floats take its place. One of those may not even equal itself.
+pub fn comparisons(
+  ints: [Queue<Int>; 2],
+  texts: [Queue<Text>; 2],
+  floats: [Queue<F64>; 2],
+) -> Bool {
+  claim terminates
+  claim never panics
+
+  ints[0] == ints[1] and texts[0] == texts[1] and floats[0] == floats[1]
+}

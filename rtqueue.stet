@@ -6,7 +6,7 @@
 pub module
 
 import ./chunk { Chunk, Pile, Position, most_batches }
-import ./folding { Outcome, appends, fold_collects, fold_of_joined, list_fold }
+import ./folding { Outcome, appends, fold_collects, fold_lends, fold_of_joined, lends, list_fold }
 import ./hood_melville { LinkedQueue, most_items }
 import ./tray { Item, Tray, batch_size }
 
@@ -200,6 +200,47 @@ inline fn Queue.collected<T: Owned + Copy>(
 
   proof if appends(append) { fold_collects(@items(), append) }
   @fold(List<T>(), append)
+}
+
+// Equal versions may be at different stages of a rotation, so their parts can't be compared.
+Queue<T: Owned + Equal> is Equal {
+  fn equals(self, other: Self) -> Bool {
+    claim result == lists_match(@items(), other.items())
+    claim if @size != other.size { Queue.in_order never called }
+
+    @size == other.size and @in_order() == other.in_order()
+  }
+}
+
+// This is `==` for a proof's lists, which may be longer than that allows.
+internal spec fn lists_match<T: Owned + Equal>(left: [T], right: [T]) -> Bool {
+  left.size == right.size and every at in 0..left.size { left[at] == right[at] }
+}
+
+Queue<T: Owned + Shown> is Shown {
+  fn text(self) -> Text { "{@in_order()}" }
+}
+
+// A borrow of each item, oldest first.
+internal fn Queue.in_order(self) -> List<read T> {
+  claim identical(result, @items())
+  claim terminates
+  claim never panics
+
+  @lent((take list, item) => {
+    list.push(item)
+    list
+  })
+}
+
+// This is `collected` for borrows.
+inline fn Queue.lent(self, lend: fn(take List<read T>, T) -> List<read T>) -> List<read T> {
+  claim if lends(lend) { identical(result, @items()) }
+
+  proof if lends(lend) { fold_lends(@items(), lend) }
+  var list = List<read T>()
+  list.reserve_exact(@size)
+  @fold(list, lend)
 }
 
 // Folds the items of the chunks that are waiting, oldest first.

@@ -24,6 +24,8 @@ fn Version.expect_agreement(self) {
   expect drained(@queue) == @model
   expect @queue.fold(List<Int>(), (visited, item) => visited + [item]) == @model
   expect @queue.to_list() == @model
+  expect @queue == Queue.of(@model)
+  expect "{@queue}" == "{@model}"
 
   // The fold's claims leave out a closure that edits a variable.
   var seen = List<Int>()
@@ -87,8 +89,7 @@ const chunk_size = most_batches * batch_size
 fn size_with(waiting_chunks: Int) -> Int { batch_size + waiting_chunks * chunk_size }
 
 fn version_of(size: Int, popped: Int) -> Version {
-  var queue = Queue.of(List.filled_by(size, i => 100 + i))
-  for _ in 0..popped { queue = (queue.pop() else panic("too few items")).1 }
+  queue = after_pops(Queue.of(List.filled_by(size, i => 100 + i)), popped)
   Version { queue, model: List.filled_by(size - popped, i => 100 + popped + i) }
 }
 
@@ -260,4 +261,76 @@ test "it stops wherever that item is kept" {
   }) fails TooLarge { item: limit }
 
   expect calls == limit + 1
+}
+
+fn after_pops<T: Owned>(take queue: Queue<T>, pops: Int) -> Queue<T> {
+  for _ in 0..pops { queue = (queue.pop() else panic("too few items")).1 }
+  queue
+}
+
+data State { pending: Queue<Int>, clock: Int }
+
+test "versions with the same items are equal and print alike, however they were reached" {
+  pushed = Queue<Int>.new().push(1).push(2).push(3)
+  popped = after_pops(Queue<Int>.new().push(0).push(1).push(2).push(3), 1)
+  expect pushed == popped
+  expect State { pending: pushed, clock: 5 } == State { pending: popped, clock: 5 }
+  expect Queue.of([pushed]) == Queue.of([popped])
+
+  queue = each(pushed, popped)
+  expect "{queue}" == "[1, 2, 3]"
+  expect "{State { pending: queue, clock: 5 }}" == `State { pending: [1, 2, 3], clock: 5 }`
+  expect queue != Queue.of([1, 3, 2]) and queue != Queue.of([1, 2])
+  expect after_pops(queue, 3) == Queue.new() and "{after_pops(queue, 3)}" == "[]"
+}
+
+test "one different item makes versions unequal, wherever it's kept" {
+  Version { queue, model } = version_of(size_with(3) + 12, popped: 3)
+  for at in 0..model.size {
+    var changed = copy model
+    changed[at] = -1
+    expect queue != Queue.of(changed)
+  }
+}
+
+test "floats compare as they do in a list" {
+  nan = Queue.of([0.0 / 0.0])
+  same = nan
+  expect nan != same
+  expect Queue.of([0.0]) == Queue.of([-0.0])
+}
+
+expect "{Queue<Text>.new().push("do").push("re")}" == `["do", "re"]`
+
+test "texts print as they do in a list" (texts: List<Text>) {
+  expect "{Queue.of(texts)}" == "{texts}"
+  expect "{Queue.of([Queue.of(texts)])}" == "{[texts]}"
+}
+
+type Pattern = note(Int) | group(Queue<Pattern>)
+
+fn nested(note: Int) -> Pattern {
+  :group(Queue.of([Pattern.group(Queue.of([Pattern.note(note)]))]))
+}
+
+test "items that hold queues of their own type can be compared and printed" {
+  expect nested(60) == nested(60) and nested(60) != nested(61)
+  expect "{nested(60)}" == "group([group([note(60)])])"
+}
+
+type Booking { ticket: Ticket }
+
+Booking is Equal {
+  fn equals(self, other: Self) -> Bool { @ticket.number == other.ticket.number }
+}
+
+Booking is Shown {
+  fn text(self) -> Text { "booking {@ticket.number}" }
+}
+
+fn booked(number: Int) -> Queue<Booking> { Queue.of([Booking { ticket: Ticket { number } }]) }
+
+test "so can items that can't be copied" {
+  expect booked(1) == booked(1) and booked(1) != booked(2)
+  expect "{booked(1)}" == "[booking 1]"
 }

@@ -97,3 +97,23 @@ test "a fold and the conversions take linear time" {
   expect work_of(() => { _ = queue.fold(0, (sum, item) => sum + item) }).steps <= 100 + 20 * size
   expect work_of(() => { _ = queue.to_list() }).steps <= 100 + 20 * size
 }
+
+test "comparing and printing take linear time, and telling sizes apart takes constant time" {
+  size = each(0, 7, 263, 2000, 150_000, 180_000)
+  items = List.filled(size, 1)
+  queue = Queue.of(items)
+  longer = queue.push(1)
+  (_, same) = try longer.pop()
+  expect queue == same and queue != longer
+
+  // Each takes what it would for a list, and a fold of each queue.
+  fold_steps = 100 + 20 * size
+  same_items = same.to_list()
+  expect work_of(() => { _ = queue == same }).steps
+    <= work_of(() => { _ = items == same_items }).steps + 2 * fold_steps
+  expect work_of(() => { _ = "{queue}" }).steps
+    <= work_of(() => { _ = "{items}" }).steps + fold_steps
+
+  (empty, single) = (Queue<Int>.new(), Queue.of([1]))
+  expect work_of(() => { _ = queue == longer }) == work_of(() => { _ = empty == single })
+}
