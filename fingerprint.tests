@@ -1,0 +1,46 @@
+fn fingerprint_of(scores: [Int]) -> Fingerprint {
+  var fingerprint = Fingerprint.new()
+  for score in scores { fingerprint = fingerprint.with_newest(score) }
+  fingerprint
+}
+
+test "removing the oldest scores leaves no trace of them" (older: List<Int>, newer: List<Int>) {
+  var fingerprint = fingerprint_of(older + newer)
+  for score in older { fingerprint = fingerprint.without_oldest(score) }
+  expect fingerprint == fingerprint_of(newer)
+}
+
+// These were worked out apart from this code, with whole powers and no limit on a number's size.
+test "a fingerprint is the same in every run" {
+  expect fingerprint_of([]).value == 1
+  expect fingerprint_of([1, 2, 3]).value == 478_860_068_092_598_448
+  expect fingerprint_of([Int.max_value(), Int.min_value(), -1]).value == 615_228_296_626_813_135
+}
+
+test "no two sequences of up to four awkward scores share one" {
+  (min, max) = (Int.min_value(), Int.max_value())
+  scores = [0, 1, 2, 3, -1, -2, 1 << 31, 1 << 32, modulus, modulus + 1, -modulus, min, min + 1, max]
+  var level: List<Fingerprint> = [Fingerprint.new()], all = copy level
+  for _ in 0..4 {
+    level = level.flat_map(shorter => scores.map(score => shorter.with_newest(score)))
+    all.extend(level)
+  }
+
+  expect Set.of(all.map(fingerprint => fingerprint.value)).size == all.size
+}
+
+test "nor do runs of zeros, with or without a 1 among them" {
+  var seen = Set<Int>()
+  for size in 0..100 {
+    for one_at in -1..size {
+      value = fingerprint_of(List.filled_by(size, at => if at == one_at { 1 } else { 0 })).value
+      expect not seen.has(value)
+      seen.add(value)
+    }
+  }
+}
+
+test "nor do the Thue-Morse sequence and its opposite" {
+  bits = List.filled_by(1 << each(1..=14), at => at.count_ones() % 2)
+  expect fingerprint_of(bits).value != fingerprint_of(bits.map(bit => 1 - bit)).value
+}
