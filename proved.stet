@@ -5,7 +5,7 @@
 // rtqueue.stet it would make every importer prove those again for their own item types.
 must only panic explicitly
 
-import ./rtqueue { Queue }
+import ./rtqueue { Queue, ScoredQueue }
 
 // A push and a pop of the same version each start from all of its items.
 pub fn branch(version: Queue<Text>, take item: Text) -> (Queue<Text>, Queue<Text>?) {
@@ -122,4 +122,46 @@ pub fn comparisons(
   claim never panics
 
   ints[0] == ints[1] and texts[0] == texts[1] and floats[0] == floats[1]
+}
+
+// A proof about a stored function covers those that the program stores, which here are these.
+
+fn own_score(number: Int) -> Int { number }
+fn text_score(text: Text) -> Int { text.size }
+fn ticket_score(ticket: Ticket) -> Int { ticket.seats.size }
+
+// A version's history leaves no trace in its fingerprint.
+pub fn fingerprint_forgets(oldest: Int, items: List<Int>, newest: Int) -> Bool {
+  claim result
+
+  (_, rest) = ScoredQueue.of([oldest] + items, own_score).push(newest).pop() else return false
+  rest.fingerprint() == ScoredQueue.of(items + [newest], own_score).fingerprint()
+}
+
+// As with a fold's closure, only a caller can claim that scoring ends and doesn't panic.
+pub fn scored_calls(
+  take ints: List<Int>,
+  take texts: List<Text>,
+  take tickets: List<Ticket>,
+) -> (List<Int>, List<Text>, Queue<Ticket>) {
+  claim terminates
+  claim never panics
+
+  (
+    other_scored_calls(ScoredQueue.of(ints, own_score)).to_list(),
+    other_scored_calls(ScoredQueue.of(texts, text_score)).to_list(),
+    other_scored_calls(ScoredQueue.of(tickets, ticket_score)).to_plain(),
+  )
+}
+
+fn other_scored_calls<T: Owned>(take queue: ScoredQueue<T>) -> ScoredQueue<T> {
+  if queue.is_empty() or queue.peek() is none { return queue }
+  _ = queue.fold(queue.fingerprint(), (so_far, _) => so_far)
+  scored_snapshot((queue.pop() else return queue).1)
+}
+
+fn scored_snapshot<T: Owned>(version: ScoredQueue<T>) -> ScoredQueue<T> {
+  claim never allocates
+
+  version
 }

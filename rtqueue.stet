@@ -8,7 +8,11 @@ pub module
 import ./chunk { Chunk, Pile, Position, most_batches }
 import ./folding { Outcome, appends, fold_collects, fold_lends, fold_of_joined, lends, list_fold }
 import ./hood_melville { LinkedQueue, most_items }
+import ./scored
 import ./tray { Item, Tray, batch_size }
+
+// A queue that also gives a fingerprint of its items.
+pub type ScoredQueue<T: Owned> = scored.ScoredQueue<T>
 
 // A program with any claim proves the types' claims and each `proved require` again, for its own
 // items. The prover can't compare lists of some items, such as functions. So here and in chunk.stet
@@ -48,7 +52,7 @@ pub spec fn Queue.items(self) -> [T] {
 // A call makes at most one chunk and advances the rotation by one call's worth. It walks nothing
 // but the pile that becomes that chunk. This only counts calls of the functions that it names, so
 // work.tests counts every step.
-spec fn does_bounded_work() -> Bool {
+internal spec fn does_bounded_work() -> Bool {
   Chunk.of.calls.size <= 1
     and hood_melville.does_bounded_work()
     and Pile.batches never called

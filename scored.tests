@@ -1,0 +1,85 @@
+fn own_score(number: Int) -> Int { number }
+fn times(number: Int, factor: Int) -> Int { number *% factor }
+
+fn queue_of(take items: List<Int>) -> ScoredQueue<Int> { ScoredQueue.of(items, own_score) }
+
+fn after_pops<T: Owned>(take queue: ScoredQueue<T>, pops: Int) -> ScoredQueue<T> {
+  for _ in 0..pops { queue = (queue.pop() else panic("too few items")).1 }
+  queue
+}
+
+fn expect_agreement(queue: ScoredQueue<Int>, model: List<Int>) {
+  expect queue.size == model.size and queue.is_empty() == model.is_empty()
+  expect queue.peek() == model.first()
+  expect queue.pop().map(popped => popped.0.value) == model.first()
+  expect queue.fold(List<Int>(), (visited, item) => visited + [item]) == model
+  expect queue.to_list() == model and queue.to_plain() == Queue.of(model)
+  expect queue == queue_of(model) and "{queue}" == "{model}"
+  expect queue.fingerprint() == queue_of(model).fingerprint()
+}
+
+// Some pushes and then some pops on an earlier version, which `versions_back` picks.
+data Branch { versions_back: u8, pushed: List<Int>, pops: PopCount }
+type PopCount = Int where 0 <= it <= 12
+
+test "a tree of scored versions agrees with a tree of lists" (branches: List<Branch>) {
+  var versions: List<(ScoredQueue<Int>, List<Int>)> = [(ScoredQueue.new(own_score), [])]
+  for branch in branches {
+    (parent, items) = versions[versions.size - 1 - Int(branch.versions_back) % versions.size]
+    var queue = parent
+    for item in branch.pushed { queue = queue.push(item) }
+    model = items + branch.pushed
+    pops = min(branch.pops, model.size)
+    versions.push((after_pops(queue, pops), model[pops..]))
+  }
+
+  for (queue, model) in versions { expect_agreement(queue, model) }
+}
+
+test "a long queue equals one that's made from its items, and has its fingerprint" {
+  var pushed = ScoredQueue<Int>.new(own_score)
+  for item in 0..10_000 { pushed = pushed.push(item) }
+  popped = after_pops(pushed, 3000)
+  listed = queue_of(List.filled_by(7000, i => 3000 + i))
+  expect popped.push(1) != listed.push(2)
+  expect popped == listed and popped.fingerprint() == listed.fingerprint()
+}
+
+test "order and zeros change a fingerprint" {
+  lists: List<List<Int>> = [[], [0], [0, 0], [1, 2], [2, 1], [3]]
+  expect Set.of(lists.map(items => queue_of(items).fingerprint())).size == 6
+}
+
+test "the largest and smallest scores leave no trace" {
+  queue = queue_of([]).push(Int.max_value()).push(Int.min_value()).push(7)
+  expect after_pops(queue, 2).fingerprint() == queue_of([7]).fingerprint()
+  expect after_pops(queue, 3).fingerprint() == queue_of([]).fingerprint()
+}
+
+test "a fingerprint goes by the scores, but comparing and printing go by the items" {
+  doubled = ScoredQueue.of([1, 2], times(_, 2))
+  expect doubled.fingerprint() == queue_of([2, 4]).fingerprint() and doubled != queue_of([2, 4])
+  expect doubled.fingerprint() != queue_of([1, 2]).fingerprint() and doubled == queue_of([1, 2])
+  expect "{doubled}" == "[1, 2]"
+}
+
+unique type Ticket { number: Int }
+
+fn ticket_score(ticket: Ticket) -> Int { ticket.number }
+
+test "items that can't be copied, compared or printed have a fingerprint" {
+  one = ScoredQueue<Ticket>.new(ticket_score).push(Ticket { number: 1 })
+  two = one.push(Ticket { number: 2 })
+  expect two.fingerprint() == queue_of([1, 2]).fingerprint()
+  expect after_pops(two, 1).fingerprint() == queue_of([2]).fingerprint()
+  expect one.fingerprint() == queue_of([1]).fingerprint() and two.peek()?.number == 1
+}
+
+data TooLarge { item: Int }
+
+test "a fold of a scored queue stops at its closure's first failure" {
+  expect queue_of([1, 8, 9]).fold(0, (sum, item) => {
+    if item > 5 { fail TooLarge { item } }
+    sum + item
+  }) fails TooLarge { item: 8 }
+}
