@@ -8,11 +8,15 @@ pub module
 import ./chunk { Chunk, Pile, Position, most_batches }
 import ./folding { Outcome, appends, fold_collects, fold_lends, fold_of_joined, lends, list_fold }
 import ./hood_melville { LinkedQueue, most_items }
+import ./register
 import ./scored
 import ./tray { Item, Tray, batch_size }
 
 // A queue that also gives a fingerprint of its items.
 pub type ScoredQueue<T: Owned> = scored.ScoredQueue<T>
+
+// Gives each distinct version an id, so that a search can recognize those that it has seen.
+pub type Register<T: Owned + Equal> = register.Register<T>
 
 // A program with any claim proves the types' claims and each `proved require` again, for its own
 // items. The prover can't compare lists of some items, such as functions. So here and in chunk.stet
