@@ -5,7 +5,8 @@
 // rtqueue.stet it would make every importer prove those again for their own item types.
 must only panic explicitly
 
-import ./rtqueue { Queue, ScoredQueue }
+import ./register { AnyQueue }
+import ./rtqueue { Queue, Register, ScoredQueue, lists_match }
 
 // A push and a pop of the same version each start from all of its items.
 pub fn branch(version: Queue<Text>, take item: Text) -> (Queue<Text>, Queue<Text>?) {
@@ -113,10 +114,11 @@ fn fold_with<T: Owned, A, E>(
 }
 
 // A Ticket can't be compared, so floats take its place. One of those may not even equal itself.
+// Comparing scored queues compares their plain ones.
 pub fn comparisons(
-  ints: [Queue<Int>; 2],
-  texts: [Queue<Text>; 2],
-  floats: [Queue<F64>; 2],
+  ints: [ScoredQueue<Int>; 2],
+  texts: [ScoredQueue<Text>; 2],
+  floats: [ScoredQueue<F64>; 2],
 ) -> Bool {
   claim terminates
   claim never panics
@@ -154,9 +156,18 @@ pub fn scored_calls(
   )
 }
 
+data RanOut {}
+
 fn other_scored_calls<T: Owned>(take queue: ScoredQueue<T>) -> ScoredQueue<T> {
-  if queue.is_empty() or queue.peek() is none { return queue }
-  _ = queue.fold(queue.fingerprint(), (so_far, _) => so_far)
+  if queue.is_empty() or queue.peek() is none or queue.to_plain().is_empty() { return queue }
+  _ = queue.fold(queue.fingerprint(), (left, _) => if left <= 0 {
+    fail RanOut {}
+  } else {
+    left - 1
+  }) catch _ {
+    0
+  }
+
   scored_snapshot((queue.pop() else return queue).1)
 }
 
@@ -164,4 +175,76 @@ fn scored_snapshot<T: Owned>(version: ScoredQueue<T>) -> ScoredQueue<T> {
   claim never allocates
 
   version
+}
+
+// Two versions get the same id exactly when they're equal, whatever was entered before and between.
+// This says whether the second gets the first's id when it's looked up, and when it's entered.
+fn share_an_id<T: Owned + Equal>(
+  take seen: Register<T>,
+  first: any AnyQueue<T>,
+  between: [any AnyQueue<T>],
+  second: any AnyQueue<T>,
+) -> (Bool, Bool) {
+  spec are_equal = lists_match(first.plain().items(), second.plain().items())
+  proved require seen.is_in_step()
+  proved require seen.can_find(first.scored()) and seen.can_find(second.scored())
+  proved require every version in between { seen.can_find(version.scored()) }
+  claim result == (are_equal, are_equal)
+  claim terminates
+  claim never panics
+
+  (first_id, _) = seen.enter(first)
+  for version in between {
+    invariant seen.is_in_step() and first_id < seen.id_count()
+    invariant seen.is_id_of(first_id, second.plain()) == are_equal
+    invariant identical(seen.scoring, (old seen).scoring)
+
+    _ = seen.enter(version)
+  }
+
+  looked_up = seen.id_of(second)
+  (entered, _) = seen.enter(second)
+  (looked_up == first_id, entered == first_id)
+}
+
+fn remainder(number: Int, divisor: u8) -> Int { number % (Int(divisor) + 1) }
+
+// Real registers and versions meet those conditions. Here the two scoring functions may be the same
+// or not, and either may score every item as 0.
+pub fn ints_share_an_id(
+  divisors: [u8; 2],
+  first: List<Int>,
+  between: [Queue<Int>],
+  second: Queue<Int>,
+) -> (Bool, Bool) {
+  claim result.1 == lists_match(first, second.items())
+
+  seen = Register<Int>.new(remainder(_, divisors[0]))
+  share_an_id(seen, ScoredQueue.of(first, remainder(_, divisors[1])), between, second)
+}
+
+pub fn texts_share_an_id(
+  first: Queue<Text>,
+  between: [Queue<Text>],
+  second: List<Text>,
+) -> (Bool, Bool) {
+  claim result.1 == lists_match(first.items(), second)
+
+  share_an_id(Register<Text>.new(text_score), first, between, ScoredQueue.of(second, text_score))
+}
+
+// This gives 0.0 and -0.0 one score, as it has to.
+fn float_score(number: F64) -> Int {
+  if number > 0.0 { 1 } else { 0 }
+}
+
+pub fn floats_share_an_id(
+  first: List<F64>,
+  between: [Queue<F64>],
+  second: List<F64>,
+) -> (Bool, Bool) {
+  claim result.1 == lists_match(first, second)
+
+  (earlier, later) = (ScoredQueue.of(first, float_score), ScoredQueue.of(second, float_score))
+  share_an_id(Register<F64>.new(float_score), earlier, between, later)
 }

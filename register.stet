@@ -1,11 +1,11 @@
 // Gives each distinct version of a queue an id. Fingerprints only say where to look, and `==`
 // always has the last word.
-import ./fingerprint { Fingerprint }
-import ./rtqueue { Queue }
+import ./fingerprint { Fingerprint, follows_push, value_of }
+import ./rtqueue { Queue, lists_match }
 import ./scored { ScoredQueue, Scoring }
 
 pub type Register<T: Owned + Equal> {
-  scoring: Scoring<T>,
+  internal readonly scoring: Scoring<T>,
 
   // A version's id is its position.
   versions: List<Queue<T>>,
@@ -19,6 +19,7 @@ pub type Register<T: Owned + Equal> {
 internal trait AnyQueue<T: Owned> {
   plain(self) -> read Queue<T> uses nothing
   scored(self) -> read ScoredQueue<T>? uses nothing
+    claim if result is some(version) { identical(version.queue, @plain()) }
 }
 
 pub Queue<T: Owned> is AnyQueue<T> {
@@ -31,8 +32,45 @@ pub ScoredQueue<T: Owned> is AnyQueue<T> {
   fn scored(self) -> read ScoredQueue<T>? { self }
 }
 
+// Whether each version is listed under its fingerprint, and no two are equal. `new` and `enter`
+// claim this. It can't be the type's claim, which mustn't compare items (see Queue).
+internal spec fn Register.is_in_step(self) -> Bool {
+  every id in 0..@versions.size {
+    @ids_with(@true_fingerprint(@versions[id])).has(id)
+      and every earlier in 0..id { not @is_id_of(earlier, @versions[id]) }
+  }
+}
+
+// Whether the promises about scoring are kept, so that any equal version will be found. Code can't
+// check the second: functions that are `==` may store 0.0 and -0.0 (see NOTES.md).
+internal spec fn Register.can_find(self, scored: read ScoredQueue<T>?) -> Bool {
+  @scoring.scores_equal_items_alike()
+    and if scored is some(queue) and queue.scoring.score == @scoring.score {
+      queue.is_in_step() and identical(queue.scoring.value, @scoring)
+    }
+}
+
+internal spec fn Register.is_id_of(self, id: Int, queue: Queue<T>) -> Bool {
+  0 <= id < @versions.size and lists_match(@versions[id].items(), queue.items())
+}
+
+internal spec fn Register.lacks(self, queue: Queue<T>) -> Bool {
+  every id in 0..@versions.size { not @is_id_of(id, queue) }
+}
+
+spec fn Register.ids_with(self, fingerprint: Int) -> [Size] {
+  if @ids_by_fingerprint.get(fingerprint) is some(ids) { ids } else { [] }
+}
+
+spec fn Register.true_fingerprint(self, queue: Queue<T>) -> Int {
+  value_of(@scoring.scores(queue.items()))
+}
+
 // An empty register. It's quickest with versions that have this scoring function.
 pub fn Register.new(take score: fn(T) -> Int) -> Register<T> {
+  claim result.id_count() == 0
+  claim result.is_in_step() and identical(result.scoring.score, old score)
+
   Register { scoring: Scoring { score }, versions: [], ids_by_fingerprint: Map() }
 }
 
@@ -41,6 +79,17 @@ pub fn Register.id_count(self) -> Size { @versions.size }
 
 // Returns the version's id, and whether it was new. New versions get 0, 1, 2 and so on.
 pub fn Register.enter(edit self, version: any AnyQueue<T>) -> (Int, Bool) {
+  spec known = (old self).id_of(version)
+  claim result == (known else old @id_count(), known is none)
+
+  // A new version goes at the end, and no other's id changes.
+  claim identical(
+    @versions,
+    if result.1 { old @versions + [version.plain()] } else { old @versions },
+  )
+  claim identical(@scoring, old @scoring)
+  claim if (old self).is_in_step() and @can_find(version.scored()) { @is_in_step() }
+
   fingerprint = @fingerprint_of(version)
   if @find(version.plain(), fingerprint) is some(id) { return (id, false) }
 
@@ -52,10 +101,21 @@ pub fn Register.enter(edit self, version: any AnyQueue<T>) -> (Int, Bool) {
 
 // The version's id, or none if no equal version has been entered.
 pub fn Register.id_of(self, version: any AnyQueue<T>) -> Int? {
+  claim if result is some(id) { @is_id_of(id, version.plain()) }
+  claim if result is none and @is_in_step() and @can_find(version.scored()) {
+    @lacks(version.plain())
+  }
+
   @find(version.plain(), @fingerprint_of(version))
 }
 
 fn Register.find(self, queue: Queue<T>, fingerprint: Int) -> Int? {
+  claim if result is some(id) {
+    @is_id_of(id, queue)
+  } else {
+    every id in @ids_with(fingerprint) { not @is_id_of(id, queue) }
+  }
+
   for id in try @ids_by_fingerprint.get(fingerprint) {
     if @versions[id] == queue { return id }
   }
@@ -65,13 +125,21 @@ fn Register.find(self, queue: Queue<T>, fingerprint: Int) -> Int? {
 
 // The fingerprint that the version would have with the register's scoring function.
 fn Register.fingerprint_of(self, version: any AnyQueue<T>) -> Int {
+  claim if @can_find(version.scored()) { result == @true_fingerprint(version.plain()) }
+
   if version.scored() is some(queue) and queue.scoring.score == @scoring.score {
     return queue.fingerprint()
   }
 
   var fingerprint = Fingerprint.new()
-  for item in version.plain().in_order() {
-    fingerprint = fingerprint.with_newest(@scoring.score(item))
+  spec scores = @scoring.scores(version.plain().items())
+  for at, item in version.plain().in_order() {
+    invariant fingerprint.is_of(scores[..at])
+
+    score = @scoring.score(item)
+    proof follows_push(fingerprint, scores[..at], score)
+    prove scores[..at + 1] == scores[..at] + [score]
+    fingerprint = fingerprint.with_newest(score)
   }
 
   fingerprint.value

@@ -32,6 +32,14 @@ internal spec fn Scoring.scores(self, items: [T]) -> [Int] {
   items.map(item => @known_score(item) else 0)
 }
 
+internal spec fn Scoring.scores_equal_items_alike<T: Owned + Equal>(self) -> Bool {
+  every left: T {
+    every right: T {
+      if left == right { @known_score(left) == @known_score(right) }
+    }
+  }
+}
+
 // To a proof, this is none if the call doesn't return.
 fn Scoring.known_score(self, item: T) -> Int? { @score(item) }
 
