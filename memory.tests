@@ -2,7 +2,7 @@
 // time, but not that they go a little at a time, or that nothing else keeps popped items.
 import runtime
 import tasks
-import ./rtqueue { Queue }
+import ./rtqueue { Queue, Register, ScoredQueue }
 
 const chunk_size = 256
 
@@ -40,4 +40,29 @@ fn fill_turn_over_and_drain(size: Int) {
 test "popped items don't pile up, and are freed a few chunks at a time" {
   size = each(5, 300, 4000, 20_000)
   tasks.isolated(limits: tasks.Limits { memory: 1 << 26 }, () => fill_turn_over_and_drain(size))
+}
+
+fn own_score(number: Int) -> Int { number }
+
+// Returns how many visits it made.
+fn visit(edit seen: Register<Int>, version: ScoredQueue<Int>, depth: Int) -> Int {
+  (_, is_new) = seen.enter(version)
+  if not is_new or depth == 12 { return 1 }
+
+  (_, rest) = version.pop() else panic("an item was lost")
+  var visits = 1
+  for next in [rest, rest.push(1), rest.push(1).push(2)] {
+    visits += visit(edit seen, next, depth + 1)
+  }
+
+  visits
+}
+
+test "a register's versions share their items, so a search of long queues fits in 50 MB" {
+  set_time_limit(120s)
+  tasks.isolated(limits: tasks.Limits { memory: 50_000_000 }, () => {
+    var seen = Register<Int>.new(own_score)
+    expect visit(edit seen, ScoredQueue.of(List.filled_by(5000, i => i), own_score), 0) == 24_535
+    expect seen.id_count() == 16_369
+  })
 }

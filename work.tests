@@ -3,7 +3,7 @@
 // the same on every run and every machine.
 import runtime
 import sim
-import ./rtqueue { Queue }
+import ./rtqueue { Queue, Register, ScoredQueue }
 
 data Work { steps: Int = 0, bytes: Int = 0 }
 
@@ -116,4 +116,53 @@ test "comparing and printing take linear time, and telling sizes apart takes con
 
   (empty, single) = (Queue<Int>.new(), Queue.of([1]))
   expect work_of(() => { _ = queue == longer }) == work_of(() => { _ = empty == single })
+}
+
+fn weight(item: Int, weights: [Int]) -> Int { weights[item] }
+
+// Its stored argument is large, so that a call which copied that would go over the limit.
+fn scored_costs_with(size: Int) -> Costs {
+  var costs = Costs {}, queue = ScoredQueue<Int>.new(weight(_, List.filled(10_000, -1)))
+  for round in 0..4 * size {
+    // It fills, turns over and drains.
+    is_push = round < size or (round < 3 * size and round % 2 == 0)
+    queue = if is_push { queue.push(0) } else { (queue.pop() else panic("an item was lost")).1 }
+    add_cost(edit costs.push, () => { _ = queue.push(0) })
+    add_cost(edit costs.pop, () => { _ = queue.pop() })
+    add_cost(edit costs.peek, () => { _ = (queue.peek(), queue.fingerprint(), queue.to_plain()) })
+  }
+
+  costs
+}
+
+test "a scored queue's calls cost the same with 65,000 items as with 4,000" {
+  set_time_limit(120s)
+  expect scored_costs_with(16 * small_size) == scored_costs_with(small_size)
+}
+
+fn times(number: Int, factor: Int) -> Int { number * factor }
+
+// The versions have one size, so that doesn't tell them apart.
+test "a register does little work on a new fingerprint, however large it or the queue is" {
+  (size, versions) = each((10, 20_000), (100_000, 100))
+  queue = ScoredQueue.of(List.filled(size, 1), times(_, 3))
+  var register = Register<Int>.new(times(_, 3)), total = Work {}
+  for newest in 0..versions {
+    version = queue.push(newest)
+    work = work_of(() => { _ = (register.id_of(version), register.enter(version)) })
+    total = Work { steps: total.steps + work.steps, bytes: total.bytes + work.bytes }
+  }
+
+  expect register.id_count() == versions
+  expect total.steps <= 600 * versions and total.bytes <= 1024 * versions
+}
+
+test "it takes linear time on any other version" {
+  size = each(0, 263, 100_000)
+  own = ScoredQueue.of(List.filled(size, 1), times(_, 3))
+  other = ScoredQueue.of(List.filled(size, 1), times(_, 2))
+  var register = Register<Int>.new(times(_, 3))
+  expect work_of(() => { _ = register.enter(own.to_plain()) }).steps <= 1000 + 100 * size
+  expect work_of(() => { _ = register.enter(own) }).steps <= 1000 + 100 * size
+  expect work_of(() => { _ = register.enter(other) }).steps <= 1000 + 100 * size
 }
