@@ -11,9 +11,6 @@ pub type Register<T: Owned + Equal> {
   versions: List<Queue<T>>,
   ids_by_fingerprint: Map<Int, List<Size>>,
 }
-  claim every _, ids in @ids_by_fingerprint {
-    every id in ids { id < @versions.size }
-  }
 
 // This lets one call take either kind of queue.
 internal trait AnyQueue<T: Owned> {
@@ -79,8 +76,7 @@ pub fn Register.id_count(self) -> Size { @versions.size }
 
 // Returns the version's id, and whether it was new. New versions get 0, 1, 2 and so on.
 pub fn Register.enter(edit self, version: any AnyQueue<T>) -> (Int, Bool) {
-  spec known = (old self).id_of(version)
-  claim result == (known else old @id_count(), known is none)
+  claim if result.1 { result.0 == old @versions.size } else { @is_id_of(result.0, version.plain()) }
 
   // A new version goes at the end, and no other's id changes.
   claim identical(
@@ -88,10 +84,16 @@ pub fn Register.enter(edit self, version: any AnyQueue<T>) -> (Int, Bool) {
     if result.1 { old @versions + [version.plain()] } else { old @versions },
   )
   claim identical(@scoring, old @scoring)
+
+  // So it's only new if it equals no earlier one.
   claim if (old self).is_in_step() and @can_find(version.scored()) { @is_in_step() }
 
   fingerprint = @fingerprint_of(version)
   if @find(version.plain(), fingerprint) is some(id) { return (id, false) }
+
+  prove if @is_in_step() and @can_find(version.scored()) { @lacks(version.plain()) } by {
+    one_list_suffices(self, version.plain())
+  }
 
   id = @versions.size
   @versions.push(version.plain())
@@ -117,7 +119,8 @@ fn Register.find(self, queue: Queue<T>, fingerprint: Int) -> Int? {
   }
 
   for id in try @ids_by_fingerprint.get(fingerprint) {
-    if @versions[id] == queue { return id }
+    // An index would need a claim on the type, which every program with claims has to prove again.
+    if @versions.get(id) is some(known) and known == queue { return id }
   }
 
   none
@@ -143,4 +146,12 @@ fn Register.fingerprint_of(self, version: any AnyQueue<T>) -> Int {
   }
 
   fingerprint.value
+}
+
+// Equal versions have the same scores, and so are listed under the same fingerprint.
+proof fn one_list_suffices<T: Owned + Equal>(register: Register<T>, queue: Queue<T>) {
+  require register.is_in_step() and register.scoring.scores_equal_items_alike()
+  claim every id in 0..register.versions.size {
+    if register.is_id_of(id, queue) { register.ids_with(register.true_fingerprint(queue)).has(id) }
+  }
 }

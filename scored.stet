@@ -11,8 +11,7 @@ pub type ScoredQueue<T: Owned> {
   internal readonly scoring: Frozen<Scoring<T>>,
   rolling: Fingerprint,
   pub readonly size: Size,
-}
-  claim @size == @queue.size
+} where size == queue.size
 
 internal data Scoring<T: Owned> { score: fn(T) -> Int }
 
@@ -112,10 +111,8 @@ pub fn ScoredQueue.push(take self, take item: T) -> ScoredQueue<T> {
 
   score = @scoring.score(item)
   proof if @is_in_step() { follows_push(@rolling, @scoring.scores(@items()), score) }
-  @rolling = @rolling.with_newest(score)
-  @queue = @queue.push(item)
-  @size = @queue.size
-  self
+  queue = (take @queue).push(item)
+  ScoredQueue { size: queue.size, queue, scoring: @scoring, rolling: @rolling.with_newest(score) }
 }
 
 // Returns the oldest item and a version without it, or none if the queue is empty. Scores aren't
