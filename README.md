@@ -30,12 +30,55 @@ fn main() {
 | `size`, `is_empty()` | How many items there are, and whether there are none | constant |
 | `fold(initial, combine)` | The result of `combine(so_far, item)` over the items, oldest first. It stops if `combine` fails | linear |
 | `Queue.of(list)`, `to_list()` | A queue of a list's items, and a list of a queue's | linear |
+| `a == b`, if the items can be compared | Whether the lists of their items would be equal | constant if their sizes differ, and otherwise linear |
+| `"{queue}"`, if the items can be printed | What the list of its items would print. A log line quotes that as one text | linear |
 
 Items are shared between versions, so they needn't be copyable, except for `to_list`. That's why `pop` returns a `Frozen<T>`: read its fields directly, or the whole item as `.value`. If the item has a field named `value`, write `knob: Knob = popped` first. Stet can't share a value that borrows, has a cleanup or must be finished, so queue a `Text` and not a `Str`, and an id and not an open file.
 
 Stored functions can be queued too. To call one that you've popped, write `step: fn(Int) -> Int = popped` first. If your program has claims, its first release may take a few minutes, while Stet tries some of the queue's claims that it can't prove for functions, and doesn't need.
 
 demo/main.stet is a small backtracking simulator. To try it, run `stet build demo/main.stet -o tmp/demo && tmp/demo`.
+
+### Recognizing versions in a search
+A `Register` gives each distinct version an id, and copies none of its items. It's quickest with a `ScoredQueue`, which keeps a fingerprint of its items' scores. Give both the same scoring function:
+
+```stet
+import local/rtqueue { Register, ScoredQueue }
+
+fn score(event: Int) -> Int { event }
+
+// The next event is either handled or put off until last.
+fn main() {
+  var seen = Register<Int>.new(score)
+  var to_visit: List<ScoredQueue<Int>> = [ScoredQueue.of([1, 2], score)]
+  while to_visit.pop() is some(pending) {
+    (id, is_new) = seen.enter(pending)
+    if not is_new { continue }
+
+    Console.print("{id}: {pending}")  // 0: [1, 2], 1: [2, 1], 2: [1], 3: [] and 4: [2]
+    (event, rest) = pending.pop() else continue
+    to_visit.push(rest)
+    to_visit.push(rest.push(event.value))
+  }
+}
+```
+
+A ScoredQueue has all of a Queue's calls, with the same bounds on time. A push and a pop each also score their item once. These are the other calls, where `version` is either kind of queue:
+
+| Call | What it returns | Time |
+|-|-|-|
+| `ScoredQueue<T>.new(score)` | An empty queue, whose descendants all use `score` | constant |
+| `ScoredQueue.of(list, score)` | Such a queue of a list's items | linear |
+| `fingerprint()` | A number that depends only on the items' scores, in their order, and is the same in every run | constant |
+| `to_plain()` | A Queue that shares its items, such as to compare with another Queue | constant |
+| `Register<T>.new(score)` | An empty register, for items that can be compared | constant |
+| `enter(version)` | The version's id, and whether it was new. New ones get 0, 1, 2 and so on | constant on average, plus a comparison with each earlier version that has its fingerprint. A plain version, or one with another scoring function, takes linear time more |
+| `id_of(version)` | Its id, or none if no equal version has been entered | as for `enter` |
+| `id_count()` | How many ids have been given out | constant |
+
+- **A scoring function has to give equal items the same score,** including 0.0 and -0.0. Otherwise equal versions may get different ids. Any Int will do, and poor scores only cost time.
+- **It's a named function, which may store arguments,** as in `weight(_, table)`. A register knows its own by `==`, so each call compares those arguments too. Functions that are `==` have to score alike, so don't score by the order of a stored Set or Map, or the sign of a stored zero. One that stores a NaN is never recognized, which only costs time.
+- **Fingerprints have 61 bits,** so different scores rarely share one by chance, though they can be chosen to. A register always compares the items too.
 
 ### Under `must not panic`
 A push needs no check of the size:
@@ -58,6 +101,8 @@ A push past 2^56 items, which no machine has room for, would stop the program as
 It follows Hood and Melville, but rotates chunks of 256 items instead of single ones. A push puts its item in the version itself, until eight make a batch, and 32 batches make a chunk. A pop counts down through the front chunk. So in a long queue, only one call in 256 goes any further. rtqueue.stet has a diagram.
 
 The chunks in between are popped from one linked stack and pushed on another. When the back grows longer than the front, a rotation starts to build the next front, and each chunk that's pushed or popped advances it by two steps. The unfinished rotation is plain data in the version, and rotation.stet describes it.
+
+A ScoredQueue is a Queue with a rolling polynomial hash beside it, which fingerprint.stet describes. Comparing and printing make a temporary list of borrows, at 8 bytes for each item.
 
 ## Speed
 These are from one machine. bench/callers/main.stet runs three callers' work:
@@ -86,11 +131,15 @@ The two larger versions are reused at their worst, where every push makes a chun
 - **Every call ends, and none panics,** unless a fold's closure panics or never ends. The proofs assume that memory doesn't run out, and a push past 2^56 items counts as that.
 - **A push, pop or peek changes only a few cells.** On any version, it makes at most one chunk, of at most 32 batches. It adds at most one cell to the linked stacks, moves at most four between them, removes at most three, and never calls the functions that walk a stack or fold a chunk. This counts calls of those functions, so it wouldn't notice a new loop. The limit on all of a call's work is only tested.
 - **A rotation's leftovers are gone before the next one starts,** and an empty queue is identical to a new one, so it holds no items.
+- **Two versions are equal exactly when they have the same size, and equal items at each position.**
+- **A ScoredQueue behaves like the same list,** and changes as few cells. That its calls end and don't panic is proved with the scoring functions in proved.stet.
+- **A fingerprint depends only on the scores now queued, in their order,** after any pushes and pops.
+- **Two versions get the same id from a register exactly when they're equal, and an id never changes,** whatever is entered in between. New ids count up from 0, and looking up gives the id that was entered. That equal versions share an id assumes the two promises about scoring above. The rest doesn't.
 
-The compiler also checks that peeking and copying a version allocate nothing.
+The compiler also checks that peeking, copying a version, `fingerprint` and `to_plain` allocate nothing.
 
 ### For which item types
-Stet proves generic code for one type at a time. All of the above is proved here for queues of `Int`, of `Text`, and of a record that holds a float and a Map and can't be copied, which has no `to_list`. For each, a fold is proved with any closure whose result is an `Int`. proved.stet lists the types.
+Stet proves generic code for one type at a time. All of the above is proved here for queues of `Int`, of `Text`, and of a record that holds a float and a Map and can't be copied, which has no `to_list`. For each, a fold is proved with any closure whose result is an `Int`, and a ScoredQueue's with one such closure. That record can't be compared, so `F64` takes its place for `==` and registers. proved.stet lists the types.
 
 **None of it is proved for your own type until you ask.** The queue can't look inside an item, so no claim depends on what an item is, though proofs about which items it holds may fail for stored functions. That only stops a release if a claim of yours relies on them. To have one proved for your type, or for your closure, claim it of a function that makes the call, and run `stet prove`. `items()` is the list that a version stands for:
 
@@ -102,12 +151,15 @@ fn with_note(notes: Queue<Note>, take note: Note) -> Queue<Note> {
 }
 ```
 
-test/importer.sh does that in a separate program, for `push`, `pop`, `to_list` and `fold`.
+test/importer.sh does that in a separate program, for `push`, `pop`, `to_list` and `fold`, and for a ScoredQueue's items and a register's count. The claims about fingerprints, and about which versions share an id, use terms that only this package can name.
 
 ## What's only tested
 - **That a push, pop or peek does a bounded amount of work.** work.tests counts the steps, including every loop's passes, and the bytes allocated by each call on every version as a queue fills, turns over and drains. The costs that each call can have must be exactly the same with 260,000 items as with 4,000, and every call has to stay under a fixed limit, in random mixes too. Freeing isn't counted, and work that only began in a longer queue wouldn't be noticed.
 - **That popped items are freed steadily.** As queues of up to 20,000 items turn over and drain, memory.tests checks that no push and pop free more than four chunks, and that a queue holds at most twice what its items need, plus two chunks.
 - **That `fold`, `of` and `to_list` take linear time.** work.tests limits their steps for each item. test/large.stet also reuses, folds and frees queues of millions of items, on several cores.
+- **That a queue prints as its list would.**
+- **That different scores rarely share a fingerprint.** fingerprint.tests tries extreme scores, reorderings, runs of zeros and a pattern that defeats simpler hashes.
+- **The times of comparing, printing, scored queues and registers.** work.tests counts their steps, and test/large.stet runs them on millions of items. memory.tests keeps 16,369 versions of about 5,000 items in under 50 MB.
 - **That a change to one version leaves the others alone.** Stet's values guarantee it, and the proofs take that for granted. The tests compare versions with lists after their descendants have been made: every sequence of up to 13 calls, shorter ones where a chunk fills and the front runs out, and random trees that span many chunks.
 - **That a program is released whatever it queues.** With no claims, it proves none of the queue's (test/release.sh). With a claim that has nothing to do with a queue, it needs no proof that compares its items (test/counts.sh). slow/functions.sh releases such a program that queues functions. The gate only runs that on a copy with fewer claims, so run it yourself after changing one.
 - **A fold whose closure edits a variable or uses a port.** It runs the same code as any other fold.
