@@ -123,7 +123,16 @@ pub fn comparisons(
   claim terminates
   claim never panics
 
-  ints[0] == ints[1] and texts[0] == texts[1] and floats[0] == floats[1]
+  compare(ints[0], ints[1]) and compare(texts[0], texts[1]) and compare(floats[0], floats[1])
+}
+
+// On `equals` itself, these would be circular for items that hold queues of their own type, and
+// would stop an importer's other proofs (test/importer.sh).
+fn compare<T: Owned + Equal>(left: ScoredQueue<T>, right: ScoredQueue<T>) -> Bool {
+  claim result == lists_match(left.items(), right.items())
+  claim result == (left.to_plain() == right.to_plain())
+
+  left == right
 }
 
 // A proof about a stored function covers those that the program stores, which here are these.

@@ -212,12 +212,7 @@ inline fn Queue.collected<T: Owned + Copy>(
 
 // Equal versions may be at different stages of a rotation, so their parts can't be compared.
 Queue<T: Owned + Equal> is Equal {
-  fn equals(self, other: Self) -> Bool {
-    claim result == lists_match(@items(), other.items())
-    claim if @size != other.size { Queue.in_order never called }
-
-    @size == other.size and @in_order() == other.in_order()
-  }
+  fn equals(self, other: Self) -> Bool { @size == other.size and @in_order() == other.in_order() }
 }
 
 // This is `==` for a proof's lists, which may be longer than that allows.

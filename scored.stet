@@ -165,11 +165,7 @@ pub fn ScoredQueue.to_list<T: Owned + Copy>(self) -> List<T> {
 }
 
 ScoredQueue<T: Owned + Equal> is Equal {
-  fn equals(self, other: Self) -> Bool {
-    claim result == lists_match(@items(), other.items())
-
-    @queue == other.queue
-  }
+  fn equals(self, other: Self) -> Bool { @queue == other.queue }
 }
 
 ScoredQueue<T: Owned + Shown> is Shown {
