@@ -12,7 +12,7 @@ cd "$program/simulator"
 stet add "$package" local/rtqueue
 
 cat > src/main.stet <<'END'
-import local/rtqueue { Queue }
+import local/rtqueue { Queue, Register, ScoredQueue }
 
 data Effect { apply: fn(Int) -> Int }
 type Event = tick | call(fn(Int) -> Int)
@@ -68,11 +68,22 @@ fn make_other_calls() {
   Console.print("{oldest.apply(100)} {effects.to_list().size} {effects.is_empty()}")
 }
 
+fn effect_score(effect: Effect) -> Int { effect.apply(100) }
+
+fn register_effects() {
+  effects = ScoredQueue.of([Effect { apply: plus_three }], effect_score)
+  (_, rest) = effects.push(Effect { apply: halved }).pop() else panic("an item was lost")
+  var seen = Register<Effect>.new(effect_score)
+  Console.print("{seen.enter(Queue.of([Effect { apply: halved }]))}")
+  Console.print("{seen.enter(rest)} {seen.id_of(effects) is none} {rest == effects} {rest}")
+}
+
 fn main() {
   queue_effects()
   queue_functions()
   queue_events()
   make_other_calls()
+  register_effects()
   Console.print("{unchanged(7)}")
 }
 END
@@ -82,4 +93,6 @@ test "$(out/main)" = "26 51 26
 26 51 26 50
 500 350
 103 2 false
+(0, true)
+(0, false) true false [Effect { apply: halved }]
 7"

@@ -13,7 +13,7 @@ stet add "$package" local/rtqueue
 cat > src/main.stet <<'END'
 must only panic explicitly
 
-import local/rtqueue { Queue }
+import local/rtqueue { Queue, Register, ScoredQueue }
 
 data Note { pitch: F64, tags: Map<Text, Int> = Map() }
 
@@ -44,6 +44,22 @@ fn last_pitch(notes: Queue<Note>) -> F64 {
   notes.fold(0.0, (_, note) => note.pitch)
 }
 
+fn tag_count(note: Note) -> Int { note.tags.size }
+
+fn next_notes(notes: ScoredQueue<Note>, take note: Note) -> ScoredQueue<Note> {
+  claim identical(result.items(), (notes.items() + [old note])[1..])
+  claim never panics
+
+  (notes.push(note).pop() else panic("an item was lost")).1
+}
+
+fn is_repeat(edit seen: Register<Note>, notes: ScoredQueue<Note>) -> Bool {
+  claim seen.id_count() == (old seen).id_count() + if result { 0 } else { 1 }
+  claim never panics
+
+  not seen.enter(notes).1
+}
+
 // Once a program has a claim, the queue's types are proved again for every item type that it uses.
 type Pattern = note(Int) | group(Queue<Pattern>)
 
@@ -54,7 +70,13 @@ fn repeated<T: Owned + Copy>(item: T) -> List<T> {
   rest.to_list()
 }
 
+fn pattern_score(pattern: Pattern) -> Int { if pattern is :note(pitch) { pitch } else { 0 } }
+
 fn main() {
+  group = Pattern.group(Queue.of([Pattern.note(60)]))
+  patterns = ScoredQueue.of([group], pattern_score)
+  var played = Register<Pattern>.new(pattern_score)
+  Console.print("{patterns} {patterns.push(group) == patterns} {played.enter(patterns)}")
   Console.print("{repeated(Pattern.group(Queue.new())).size} {repeated(()).size}")
 
   notes = with_note(with_note(Queue.new(), Note { pitch: 440.0 }), Note { pitch: 220.0 })
@@ -62,11 +84,18 @@ fn main() {
 
   // The fold's claims leave out a closure that prints, but that mustn't get in its way.
   notes.fold((), (_, note) => Console.print("{note.pitch}"))
+
+  scored = next_notes(ScoredQueue.of(listed(notes), tag_count), Note { pitch: 110.0 })
+  var seen = Register<Note>.new(tag_count)
+  for _ in 0..2 { Console.print("{is_repeat(edit seen, scored)}") }
 }
 END
 
 stet prove
-test "$(stet run)" = "2 2
+test "$(stet run)" = "[group([note(60)])] false (0, true)
+2 2
 2 1 220
 440
-220"
+220
+false
+true"

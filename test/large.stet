@@ -1,7 +1,7 @@
 // Runs queues of millions of items. A recursion would overflow the stack here, and a call that took
 // linear time wouldn't finish.
 import parallel
-import rtqueue { Queue }
+import rtqueue { Queue, Register, ScoredQueue }
 
 // The first 8 items become the front, and each 256 after them a chunk. The next push to this many
 // adds chunk number 2^k - 1, which starts a rotation of all of them.
@@ -40,6 +40,23 @@ fn check_drain(take queue: Queue<Int>, size: Size) {
   check(queue.is_empty() and queue.pop() is none, "nothing is left")
 }
 
+fn own_score(number: Int) -> Int { number }
+
+// The same items, at another stage of a rotation, are equal, print alike and get the same id.
+fn check_recognition(queue: Queue<Int>) {
+  items = List.filled_by(queue.size + 1, i => i - 1)
+  (_, scored) = ScoredQueue.of(items, own_score).pop() else panic("failed: an item was lost")
+  check(scored.to_plain() == queue and "{scored}" == "{items[1..]}", "history doesn't show")
+
+  var seen = Register<Int>.new(own_score)
+  check(seen.enter(queue) == (0, true), "the first version is new")
+  for item in 1..=reuses {
+    check(seen.enter(scored.push(item)) == (item, true), "a new version gets the next id")
+  }
+
+  check(seen.enter(scored) == (0, false), "an equal version gets the same id")
+}
+
 fn main() {
   // These are just before a rotation, in its first phase, in its second and after it.
   sizes = [0, 1000, 750_000, 1_100_000].map(extra => rotation_due + extra)
@@ -52,6 +69,7 @@ fn main() {
   // The versions share most of their items, and several cores work on them at once.
   _ = parallel.map(versions, version => {
     check_reuse(version)
+    check_recognition(version)
     check_drain(version, version.size)
   })
 

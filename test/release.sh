@@ -12,18 +12,24 @@ stet add "$package" local/rtqueue
 cat > src/main.stet <<'END'
 must only panic explicitly
 
-import local/rtqueue { Queue }
+import local/rtqueue { Queue, Register, ScoredQueue }
 
 type Pattern = note(Int) | group(Queue<Pattern>)
 data Effect { apply: fn(Int) -> Int }
 
 fn halved(volume: Int) -> Int { volume / 2 }
 
-fn make_every_call<T: Owned + Copy>(item: T) {
+fn zero<T>(_item: T) -> Int { 0 }
+
+fn make_every_call<T: Owned + Copy + Equal>(item: T) {
   queue = Queue<T>.of([item]).push(item)
   (_, rest) = queue.pop() else panic("an item was lost")
   was_folded = queue.fold(false, (_, _) => true)
   Console.print("{queue.to_list().size} {rest.is_empty()} {rest.peek() is none} {was_folded}")
+
+  (_, scored) = ScoredQueue<T>.of([item], zero<T>).push(item).pop() else panic("an item was lost")
+  var seen = Register<T>.new(zero<T>)
+  Console.print("{scored.to_plain() == rest} {seen.enter(scored)} {seen.id_of(rest) == 0}")
 }
 
 fn main() {
@@ -39,5 +45,8 @@ stet release > release.txt 2>&1 || { cat release.txt; exit 1; }
 if grep -E '^Proved +[0-9]+ claims?' release.txt; then exit 1; fi
 
 test "$(out/main)" = "2 false false true
+true (0, true) true
 2 false false true
-2 false false true"
+true (0, true) true
+2 false false true
+true (0, true) true"
