@@ -103,19 +103,7 @@ proof fn value_with_newest(scores: [Int], score: Int) {
   if scores.size > 0 {
     value_with_newest(scores[1..], score)
     prove (scores + [score])[1..] == scores[1..] + [score]
-    base_distributes(
-      value_of(scores[1..]),
-      base_power(scores.size - 1),
-      digit(score) + base - 1,
-      digit(scores[0]),
-    )
   }
-}
-
-proof fn base_distributes(value: Int, term: Int, factor: Int, oldest: Int) {
-  require value >= 0 and term >= 0 and factor >= 0 and oldest >= 0
-  claim ((value + term * factor) % modulus * base + oldest) % modulus
-    == ((value * base + oldest) % modulus + term * base % modulus * factor) % modulus
 }
 
 proof fn inverse_undoes(value: Int, oldest: Int) {
