@@ -5,7 +5,7 @@
 // rtqueue.stet it would make every importer prove those again for their own item types.
 must only panic explicitly
 
-import ./register { AnyQueue }
+import ./register { AnyQueue, has_one_id }
 import ./rtqueue { Queue, Register, ScoredQueue, lists_match }
 
 // A push and a pop of the same version each start from all of its items.
@@ -211,8 +211,11 @@ fn share_an_id<T: Owned + Equal>(
     _ = seen.enter(version)
   }
 
+  // No two entered versions are equal, so the second can't match both the first and another.
   looked_up = seen.id_of(second)
+  proof if looked_up is some(id) { has_one_id(seen, second.plain(), first_id, id) }
   (entered, _) = seen.enter(second)
+  proof has_one_id(seen, second.plain(), first_id, entered)  // The same holds once it's entered.
   (looked_up == first_id, entered == first_id)
 }
 

@@ -155,3 +155,13 @@ proof fn one_list_suffices<T: Owned + Equal>(register: Register<T>, queue: Queue
     if register.is_id_of(id, queue) { register.ids_with(register.true_fingerprint(queue)).has(id) }
   }
 }
+
+internal proof fn has_one_id<T: Owned + Equal>(
+  register: Register<T>,
+  queue: Queue<T>,
+  id: Int,
+  other: Int,
+) {
+  require register.is_in_step()
+  claim if register.is_id_of(id, queue) and register.is_id_of(other, queue) { id == other }
+}
