@@ -7,6 +7,10 @@
   equal items get the same score is taken to cover functions that are `==`. If it's broken, equal
   versions may get different ids, but unequal ones never share one. The alternative is to spend
   linear time on every version whose function stores an argument.
+- Does "prints as a list would" cover log lines? It's taken to mean ordinary strings, so `Log.line`
+  and `Console.line` quote a queue as one text, where they'd quote a list's items one by one. Stet
+  gives a type one wording for both, and the log's would escape items differently in ordinary
+  strings.
 
 ## Rules that must always hold
 1. Elements come out in the order they went in, and none is lost or comes out twice.
