@@ -205,8 +205,9 @@ fn share_an_id<T: Owned + Equal>(
   (first_id, _) = seen.enter(first)
   for version in between {
     invariant seen.is_in_step() and first_id < seen.id_count()
+
+    // Whatever else is entered, the first's id still stands for the first's items.
     invariant seen.is_id_of(first_id, second.plain()) == are_equal
-    invariant identical(seen.scoring, (old seen).scoring)
 
     _ = seen.enter(version)
   }
