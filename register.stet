@@ -39,7 +39,7 @@ internal spec fn Register.is_in_step(self) -> Bool {
 }
 
 // Whether the promises about scoring are kept, so that any equal version will be found. Code can't
-// check the second: functions that are `==` may store 0.0 and -0.0 (see NOTES.md).
+// check the second: functions that are `==` may store 0.0 and -0.0 (see README.md).
 internal spec fn Register.can_find(self, scored: read ScoredQueue<T>?) -> Bool {
   @scoring.scores_equal_items_alike()
     and if scored is some(queue) and queue.scoring.score == @scoring.score {
