@@ -6,8 +6,14 @@ import ./stack { Stack }
 // does. A guard on the count would keep programs under `must not panic` from pushing.
 internal const most_items = 1 << 56
 
-internal type LinkedQueue<T: Owned> { parts: Parts<T>, internal readonly size: Size }
-  claim @size == @parts.items().size
+internal type LinkedQueue<T: Owned> {
+  // What was pushed at the front. It's popped first, and never takes part in a rotation.
+  ahead: Stack<T>,
+  ahead_size: Size,
+  parts: Parts<T>,
+  internal readonly size: Size,
+}
+  claim @ahead_size == @ahead.items().size and @size == @ahead_size + @parts.items().size
   claim @parts.is_on_schedule(calls_behind: 0)
   claim @parts.frees_in_time(calls_behind: 0)
 
@@ -27,7 +33,7 @@ type Parts<T: Owned> {
 type Leftovers<T: Owned> { old_front: Stack<T>, skipped: Stack<T> }
 
 // The plain list that a version stands for, oldest first. The claims are written in terms of it.
-internal spec fn LinkedQueue.items(self) -> [T] { @parts.items() }
+internal spec fn LinkedQueue.items(self) -> [T] { @ahead.items() + @parts.items() }
 
 // A call changes only a few cells, and never walks a stack, whatever the size of the queue.
 internal spec fn does_bounded_work() -> Bool {
@@ -43,7 +49,7 @@ internal fn LinkedQueue.new() -> LinkedQueue<T> {
 
   leftovers = Leftovers<T> { old_front: Stack.new(), skipped: Stack.new() }
   parts = Parts { front: Stack.new(), rotation: none, back: Stack.new(), back_size: 0, leftovers }
-  LinkedQueue { parts, size: 0 }
+  LinkedQueue { ahead: Stack.new(), ahead_size: 0, parts, size: 0 }
 }
 
 internal fn LinkedQueue.push(take self, take item: T) -> LinkedQueue<T> {
@@ -55,7 +61,19 @@ internal fn LinkedQueue.push(take self, take item: T) -> LinkedQueue<T> {
   @parts.back.push(Frozen.of(item))
   @parts.back_size += 1
   @size += 1
-  @parts.rotate(@size)
+  @parts.rotate(@size - @ahead_size)
+  self
+}
+
+internal fn LinkedQueue.push_front(take self, take item: Frozen<T>) -> LinkedQueue<T> {
+  claim identical(result.items(), [(old item).value] + (old self).items())
+  claim does_bounded_work()
+  claim never panics
+
+  if @size >= most_items { out_of_memory() }
+  @ahead.push(item)
+  @ahead_size += 1
+  @size += 1
   self
 }
 
@@ -68,6 +86,13 @@ internal fn LinkedQueue.pop(take self) -> (Frozen<T>, LinkedQueue<T>)? {
 
   claim does_bounded_work()
   claim never panics
+
+  if @ahead_size > 0 {
+    first = try @ahead.pop()
+    @ahead_size -= 1
+    @size -= 1
+    return (first, self)
+  }
 
   item = try @parts.front.pop()
   if edit @parts.rotation is some(rotation) { rotation.skip_oldest() }
@@ -84,8 +109,9 @@ internal fn LinkedQueue.in_order(self) -> List<read T> {
 
   var list = List<read T>()
   list.reserve(@size)
+  @ahead.lend_top_first(edit list)
   @parts.front.lend_top_first(edit list)
-  if @parts.rotation is some(rotation) { rotation.lend_items(edit list) }
+  if @parts.rotation is some(rotation) { rotation.lend_items(edit list, start: @ahead_size) }
   @parts.back.lend_bottom_first(edit list)
   list
 }

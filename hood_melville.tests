@@ -7,6 +7,10 @@ fn Version.pushed(self, item: Int) -> Version {
   Version { queue: @queue.push(item), model: @model + [item] }
 }
 
+fn Version.pushed_front(self, item: Int) -> Version {
+  Version { queue: @queue.push_front(Frozen.of(item)), model: [item] + @model }
+}
+
 fn Version.popped(self) -> Version {
   (item, rest) = @queue.pop() else {
     expect @model.is_empty()
@@ -60,4 +64,21 @@ test "a long sequence agrees with a list" (size: u8, calls: List<Bool>) {
     version = if is_push { version.pushed(at) } else { version.popped() }
     version.expect_agreement()
   }
+}
+
+fn explore_both_ends(version: Version, calls_left: Int) {
+  if calls_left > 0 {
+    explore_both_ends(version.pushed(calls_left), calls_left - 1)
+    explore_both_ends(version.pushed_front(calls_left), calls_left - 1)
+    explore_both_ends(version.popped(), calls_left - 1)
+  }
+
+  version.expect_agreement()
+}
+
+// The sizes reach both phases of a rotation.
+test "so does every sequence of up to 6 calls that may push at the front" {
+  var version = Version.new()
+  for item in 0..each(0..=24) { version = version.pushed(-item) }
+  explore_both_ends(version, 6)
 }

@@ -111,13 +111,14 @@ internal fn Rotation.into_stacks(take self) -> (Stack<T>, Stack<T>) {
   (@new_front, @reversed_front)
 }
 
-// Turns a list of the queue's front into a list of what the new front will be.
-internal fn Rotation.lend_items(self, edit list: List<read T>) {
+// Turns a list that has the queue's front at `start` into one with what the new front will be.
+internal fn Rotation.lend_items(self, edit list: List<read T>, start: Size) {
   from self
-  proved require @pending <= list.size and identical(list[..@pending], @pending_items())
-  claim identical(list, @items())
+  proved require start + @pending <= list.size
+  proved require identical(list[start..start + @pending], @pending_items())
+  claim identical(list, (old list)[..start] + @items())
 
-  list.truncate(@pending)  // The rest are on the new front already.
+  list.truncate(start + @pending)  // The rest are on the new front already.
   @old_back.lend_bottom_first(edit list)
   @new_front.lend_top_first(edit list)
 }
