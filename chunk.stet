@@ -161,6 +161,14 @@ internal fn Chunk.of(pile: Pile<T>) -> Chunk<T> {
   }
 }
 
+// A chunk of one batch, which has this item in every place.
+internal fn Chunk.filled(item: Item<T>) -> Chunk<T> {
+  claim result.count() == batch_size
+  claim identical(result.items().last_items(1), [item.value])
+
+  Chunk { links: [Frozen.of(Link { batch: [item; batch_size], older: none })] }
+}
+
 internal fn Chunk.size(self) -> Size {
   claim result == @count() and result > 0
 
@@ -174,6 +182,18 @@ internal inline fn Chunk.item(self, newer: Size) -> read Item<T> {
 
   proof listed_item(@links, newer)
   @links[newer / batch_size].batch[newer % batch_size]
+}
+
+// Replaces the item that has `newer` items after it. If its batch is shared, that's copied first.
+internal fn Chunk.set_item(edit self, newer: Size, item: Item<T>) {
+  proved require newer < @count()
+  claim @count() == (old self).count()
+  claim identical(
+    @items().last_items(newer + 1),
+    [item.value] + (old self).items().last_items(newer),
+  )
+
+  @links[newer / batch_size].edit_value(link => { link.batch[newer % batch_size] = item })
 }
 
 // Folds the newest `count` items, oldest first.

@@ -36,3 +36,14 @@ test "a pile is folded oldest first" {
   visited = pile_of(batch_count).fold(List<Int>(), (list, item) => list + [item])
   expect visited == List.filled_by(batch_count * batch_size, i => i)
 }
+
+test "replacing an item changes nothing else, and leaves a copy of the chunk alone" {
+  changed_at = each(0..24)
+  original = Chunk.of(pile_of(3))
+  var chunk = copy original
+  chunk.set_item(changed_at, Frozen.of(-1))
+  for newer in 0..24 {
+    expect chunk.item(newer).value == if newer == changed_at { -1 } else { 23 - newer }
+    expect original.item(newer).value == 23 - newer
+  }
+}

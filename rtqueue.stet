@@ -33,6 +33,9 @@ pub type Queue<T: Owned> { parts: Parts<T>, pub readonly size: Size }
 //
 // In a short queue, the pile becomes the front before it's full. With no chunks the pile is empty,
 // and items are popped from the tray.
+//
+// An item that's pushed at the front counts as the oldest, and goes in the front chunk, where a pop
+// looks anyway. Keeping those on a stack of their own made other programs a tenth slower.
 type Parts<T: Owned> {
   chunks: Frozen<Chunks<T>>?,
 
@@ -46,18 +49,18 @@ type Parts<T: Owned> {
 // These share a Frozen so that copying a version raises one count for all of them.
 type Chunks<T: Owned> { front: Frozen<Chunk<T>>, waiting: LinkedQueue<Chunk<T>> }
 
-// The plain list that a version stands for, oldest first. The claims are written in terms of it.
+// The plain list that a version stands for, front first. The claims are written in terms of it.
 pub spec fn Queue.items(self) -> [T] {
   claim result.size == @size
 
   @parts.items()
 }
 
-// A call makes at most one chunk and advances the rotation by one call's worth. It walks nothing
-// but the pile that becomes that chunk. This only counts calls of the functions that it names, so
+// A call makes or edits at most one chunk, and advances the rotation by one call's worth. It walks
+// nothing but that chunk's batches. This only counts calls of the functions that it names, so
 // work.tests counts every step.
 internal spec fn does_bounded_work() -> Bool {
-  Chunk.of.calls.size <= 1
+  Chunk.of.calls.size + Chunk.filled.calls.size + Chunk.set_item.calls.size <= 1
     and hood_melville.does_bounded_work()
     and Pile.batches never called
     and Chunk.fold never called
@@ -94,7 +97,7 @@ pub fn Queue.is_empty(self) -> Bool {
   @size == 0
 }
 
-// The oldest item, or none if the queue is empty.
+// The item at the front, or none if the queue is empty.
 pub inline fn Queue.peek(self) -> read T? {
   claim identical(result, @items().first())
   claim does_bounded_work()
@@ -125,8 +128,21 @@ pub inline fn Queue.push(take self, take item: T) -> Queue<T> {
   self
 }
 
-// Returns the oldest item and a version without it, or none if the queue is empty. The item is
-// Frozen because other versions may still hold it.
+// Returns a version that has `item` at the front, so that it's the next to be popped.
+pub fn Queue.push_front(take self, take item: T) -> Queue<T> {
+  claim identical(result.items(), [old item] + (old self).items())
+  claim does_bounded_work()
+  claim terminates
+  claim never panics
+
+  if @size >= most_items { out_of_memory() }
+  @size += 1
+  @parts = @parts.with_oldest(Frozen.of(item))
+  self
+}
+
+// Returns the item at the front and a version without it, or none if the queue is empty. The item
+// is Frozen because other versions may still hold it.
 pub inline fn Queue.pop(take self) -> (Frozen<T>, Queue<T>)? {
   claim if result is some((oldest, rest)) {
     identical([oldest.value] + rest.items(), (old self).items())
@@ -149,7 +165,7 @@ pub inline fn Queue.pop(take self) -> (Frozen<T>, Queue<T>)? {
   (item, self)
 }
 
-// Calls `combine` with the result so far and each item, oldest first. If it fails, the fold stops
+// Calls `combine` with the result so far and each item, from the front. If it fails, the fold stops
 // and passes the failure on. This takes linear time.
 pub fn Queue.fold<T: Owned, A, E>(self, take initial: A, combine: fn(take A, T) -> A fails E) -> A
     fails E {
@@ -187,7 +203,7 @@ pub fn Queue.fold<T: Owned, A, E>(self, take initial: A, combine: fn(take A, T) 
   @parts.tray.fold(folded, combine)
 }
 
-// A copy of each item, oldest first.
+// A copy of each item, from the front.
 pub fn Queue.to_list<T: Owned + Copy>(self) -> List<T> {
   claim identical(result, @items())
   claim terminates
@@ -293,7 +309,7 @@ inline fn Parts.oldest(self) -> read Item<T>? {
   @tray.oldest()
 }
 
-// The next two take their Parts by value, since editing it in place made a search 5% slower.
+// The next three take their Parts by value, since editing it in place made a search 5% slower.
 
 fn Parts.with_pile_as_chunk(take self) -> Parts<T> {
   proved require @pile.batch_count > 0
@@ -310,6 +326,32 @@ fn Parts.with_pile_as_chunk(take self) -> Parts<T> {
     @chunks = Frozen.of(Chunks { front: Frozen.of(chunk), waiting: LinkedQueue.new() })
   }
 
+  self
+}
+
+// The item takes the place of the last one that was popped from the front chunk. If none has been,
+// that chunk goes back to wait, and the item starts a new one.
+fn Parts.with_oldest(take self, item: Item<T>) -> Parts<T> {
+  proved require @is_settled()
+  claim result.count() == (old self).count() + 1 and result.is_settled()
+  claim identical(result.items(), [item.value] + (old self).items())
+
+  chunks = @chunks.take() else {
+    @chunks = Frozen.of(Chunks { front: Frozen.of(Chunk.filled(item)), waiting: LinkedQueue.new() })
+    return self
+  }
+
+  var Chunks { front, waiting } = chunks.into_owned()
+  if @behind_oldest + 1 < front.size() {
+    @behind_oldest += 1
+    front.edit_value(chunk => chunk.set_item(@behind_oldest, item))
+  } else {
+    @behind_oldest = 0
+    waiting = waiting.push_front(front)
+    front = Frozen.of(Chunk.filled(item))
+  }
+
+  @chunks = Frozen.of(Chunks { front, waiting })
   self
 }
 

@@ -7,6 +7,10 @@ fn Version.pushed(self, item: Int) -> Version {
   Version { queue: @queue.push(item), model: @model + [item] }
 }
 
+fn Version.pushed_front(self, item: Int) -> Version {
+  Version { queue: @queue.push_front(item), model: [item] + @model }
+}
+
 fn Version.popped(self) -> Version {
   (item, rest) = @queue.pop() else {
     expect @model.is_empty()
@@ -112,9 +116,28 @@ test "a queue agrees with a list at every size, on the way up and on the way dow
   }
 }
 
+fn explore_both_ends(version: Version, calls_left: Int) {
+  if calls_left > 0 {
+    explore_both_ends(version.pushed(calls_left), calls_left - 1)
+    explore_both_ends(version.pushed_front(-calls_left), calls_left - 1)
+    explore_both_ends(version.popped(), calls_left - 1)
+  }
+
+  version.expect_agreement()
+}
+
+test "so does every sequence of up to 6 calls that may push at the front" {
+  explore_both_ends(version_of(each(0..=10), popped: 0), 6)
+}
+
+test "so does every sequence of up to 3 of those, where the front chunk is full or runs out" {
+  chunks = each(2, 3)
+  explore_both_ends(version_of(size_with(chunks) - 1, size_with(1) + each(-2..=1)), 3)
+}
+
 // A run of calls on an earlier version, which `versions_back` picks.
 type Branch { versions_back: u8, calls: List<Call> }
-type Call = push(RunLength) | pop(RunLength)
+type Call = push(RunLength) | push_front(RunLength) | pop(RunLength)
 type RunLength = Int where 1 <= it <= 20
 
 test "a tree of versions agrees with a tree of lists" (branches: List<Branch>) {
@@ -125,6 +148,10 @@ test "a tree of versions agrees with a tree of lists" (branches: List<Branch>) {
       match call {
         :push(count) => for _ in 0..count {
           version = version.pushed(next_item)
+          next_item += 1
+        }
+        :push_front(count) => for _ in 0..count {
+          version = version.pushed_front(next_item)
           next_item += 1
         }
         :pop(count) => for _ in 0..count { version = version.popped() }
@@ -145,6 +172,10 @@ fn Counting.after(take self, call: Call, scale: Int) -> Counting {
     :push(count) => for _ in 0..count * scale {
       @queue = @queue.push(@end)
       @end += 1
+    }
+    :push_front(count) => for _ in 0..count * scale {
+      @first -= 1
+      @queue = @queue.push_front(@first)
     }
     :pop(count) => for _ in 0..min(count * scale, @end - @first) {
       expect @queue.peek() == @first
@@ -176,23 +207,28 @@ test "a tree of versions that spans many chunks agrees with its model" (branches
 
 // With no other version alive, the queue reuses its parts instead of copying them.
 test "a queue that has no other versions agrees with a list" (calls: List<Call>) {
-  var queue = Queue<Int>.new(), pushed = 0, popped = 0
+  var queue = Queue<Int>.new(), model = List<Int>(), pushed = 0
   for call in calls {
     match call {
       :push(count) => for _ in 0..count {
         queue = queue.push(pushed)
+        model.push(pushed)
         pushed += 1
       }
-      :pop(count) => for _ in 0..min(count, pushed - popped) {
+      :push_front(count) => for _ in 0..count {
+        queue = queue.push_front(pushed)
+        model.insert(0, pushed)
+        pushed += 1
+      }
+      :pop(count) => for _ in 0..min(count, model.size) {
         (item, rest) = try queue.pop()
-        expect item.value == popped
+        expect item.value == model.remove(0)
         queue = rest
-        popped += 1
       }
     }
   }
 
-  expect drained(queue) == List.filled_by(pushed - popped, i => popped + i)
+  expect drained(queue) == model
 }
 
 unique type Ticket { number: Int }
@@ -333,4 +369,62 @@ fn booked(number: Int) -> Queue<Booking> { Queue.of([Booking { ticket: Ticket { 
 test "so can items that can't be copied" {
   expect booked(1) == booked(1) and booked(1) != booked(2)
   expect "{booked(1)}" == "[booking 1]"
+}
+
+test "a push at the front goes ahead of the rest, and leaves the old version alone" {
+  before = Queue<Int>.new().push(1).push(2).push(3)
+  after = before.push_front(0)
+  expect after.size == 4 and after.peek() == 0 and "{after}" == "[0, 1, 2, 3]"
+  expect "{before}" == "[1, 2, 3]"
+}
+
+test "an empty queue takes a push at the front" {
+  seven = Queue<Int>.new().push_front(7)
+  (item, rest) = try seven.pop()
+  expect not seven.is_empty() and item.value == 7
+  expect rest.is_empty() and rest.pop() is none
+  expect seven.push(8).to_list() == [7, 8]
+}
+
+test "the item that was pushed at the front last comes out first" {
+  queue = Queue.of([3]).push_front(2).push_front(1).push(4).push_front(0)
+  Version { queue, model: [0, 1, 2, 3, 4] }.expect_agreement()
+}
+
+test "what's left of a note plays in the next block" {
+  var notes = Queue.of([5, 3, 4]), played = List<Int>(), snapshots = List<Queue<Int>>()
+  while notes.pop() is some((length, rest)) {
+    played.push(min(length.value, 2))
+    notes = if length.value > 2 { rest.push_front(length.value - 2) } else { rest }
+    snapshots.push(notes)
+  }
+
+  expect played == [2, 2, 1, 2, 1, 2, 2]
+  expect snapshots[0].to_list() == [3, 3, 4]
+}
+
+test "two pushes at the front of one version don't see each other" {
+  trunk = Queue.of([1, 2])
+  (eight, nine) = (trunk.push_front(8), trunk.push_front(9))
+  expect eight.to_list() == [8, 1, 2] and nine.to_list() == [9, 1, 2]
+  expect eight != nine and eight == Queue.of([8, 1, 2])
+  expect after_pops(eight, 1) == trunk and after_pops(nine, 1) == trunk
+}
+
+test "an item that can't be copied, compared or printed can be pushed at the front" {
+  queue = Queue<Ticket>.new().push(Ticket { number: 1 }).push(Ticket { number: 2 })
+  (first, rest) = try after_pops(queue, 1).push_front(Ticket { number: 3 }).pop()
+  (second, last) = try rest.pop()
+  expect first.number == 3 and second.number == 2 and last.is_empty()
+}
+
+// The new item is put where the popped one was, which the first version still needs.
+test "a pop and a push at the front don't disturb the versions before them, anywhere in a chunk" {
+  var version = version_of(size_with(1) + 12, popped: 0)
+  while not version.model.is_empty() {
+    rest = version.popped()
+    replaced = rest.pushed_front(-1)
+    for checked in [version, rest, replaced, replaced.popped()] { checked.expect_agreement() }
+    version = rest
+  }
 }
