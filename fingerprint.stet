@@ -1,5 +1,5 @@
-// A rolling hash of a sequence of scores, which can gain one at the back or lose one from the front
-// in constant time. For the scores a, b and c, oldest first, its value is
+// A rolling hash of a sequence of scores, which can gain one at either end or lose one from the
+// front in constant time. For the scores a, b and c, oldest first, its value is
 //
 //     digit(a) + digit(b) * base + digit(c) * base^2 + base^3    (mod modulus)
 //
@@ -33,6 +33,16 @@ internal fn Fingerprint.with_newest(self, score: Int) -> Fingerprint {
   // The last term becomes the score's, and a new one follows it.
   Fingerprint {
     value: reduced(@value + i128(@last_term) * (digit(score) + base - 1)),
+    last_term: reduced(i128(@last_term) * base),
+  }
+}
+
+internal fn Fingerprint.with_oldest(self, score: Int) -> Fingerprint {
+  claim result.value == (@value * base + digit(score)) % modulus
+  claim result.last_term == @last_term * base % modulus
+
+  Fingerprint {
+    value: reduced(i128(@value) * base + digit(score)),
     last_term: reduced(i128(@last_term) * base),
   }
 }
@@ -86,6 +96,11 @@ internal proof fn follows_push(before: Fingerprint, scores: [Int], score: Int) {
   claim before.with_newest(score).is_of(scores + [score])
 
   value_with_newest(scores, score)
+}
+
+internal proof fn follows_push_front(before: Fingerprint, scores: [Int], score: Int) {
+  require before.is_of(scores)
+  claim before.with_oldest(score).is_of([score] + scores)
 }
 
 internal proof fn follows_pop(before: Fingerprint, scores: [Int]) {

@@ -10,6 +10,12 @@ test "removing the oldest scores leaves no trace of them" (older: List<Int>, new
   expect fingerprint == fingerprint_of(newer)
 }
 
+test "it doesn't matter which end the scores were added at" (older: List<Int>, newer: List<Int>) {
+  var fingerprint = fingerprint_of(newer)
+  for score in reverse older { fingerprint = fingerprint.with_oldest(score) }
+  expect fingerprint == fingerprint_of(older + newer)
+}
+
 // These were worked out apart from this code, with whole powers and no limit on a number's size.
 test "a fingerprint is the same in every run" {
   expect fingerprint_of([]).value == 1

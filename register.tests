@@ -23,6 +23,15 @@ test "equal versions get one id, however they're scored" {
   expect register.enter(scored_by(factor, [9])) == (3, false)
 }
 
+test "a version gets the same id whichever end its items were pushed at" {
+  var register = Register<Int>.new(times(_, 1))
+  expect register.enter(scored_by(1, [1, 2, 3])) == (0, true)
+  expect register.enter(scored_by(each(1, 2), [2]).push_front(1).push(3)) == (0, false)
+  expect register.enter(Queue.of([3]).push_front(2).push_front(1)) == (0, false)
+  expect register.enter(scored_by(1, [1, 2]).push_front(3)) == (1, true)
+  expect register.id_of(Queue.of([3, 1, 2])) == 1
+}
+
 fn zero(_number: F64) -> Int { 0 }
 
 test "a NaN is new every time, and the two zeros are one" {

@@ -1,6 +1,6 @@
 // A queue that keeps a fingerprint of its items' scores. It's a plain queue with that beside it, so
 // plain queues don't pay for one.
-import ./fingerprint { Fingerprint, follows_pop, follows_push, value_of }
+import ./fingerprint { Fingerprint, follows_pop, follows_push, follows_push_front, value_of }
 import ./folding { Outcome, list_fold }
 import ./rtqueue { Queue, does_bounded_work, lists_match }
 
@@ -15,7 +15,7 @@ pub type ScoredQueue<T: Owned> {
 
 internal data Scoring<T: Owned> { score: fn(T) -> Int }
 
-// The plain list that a version stands for, oldest first. The claims are written in terms of it.
+// The plain list that a version stands for, front first. The claims are written in terms of it.
 pub spec fn ScoredQueue.items(self) -> [T] {
   claim result.size == @size
 
@@ -91,7 +91,7 @@ pub fn ScoredQueue.is_empty(self) -> Bool {
   @queue.is_empty()
 }
 
-// The oldest item, or none if the queue is empty.
+// The item at the front, or none if the queue is empty.
 pub fn ScoredQueue.peek(self) -> read T? {
   claim identical(result, @items().first())
   claim does_bounded_work()
@@ -115,8 +115,25 @@ pub fn ScoredQueue.push(take self, take item: T) -> ScoredQueue<T> {
   ScoredQueue { size: queue.size, queue, scoring: @scoring, rolling: @rolling.with_newest(score) }
 }
 
-// Returns the oldest item and a version without it, or none if the queue is empty. Scores aren't
-// kept, so it scores that item again.
+// Scores `item`, and returns a version that has it at the front, so that it's the next to be
+// popped.
+pub fn ScoredQueue.push_front(take self, take item: T) -> ScoredQueue<T> {
+  claim identical(result.items(), [old item] + (old self).items())
+  claim identical(result.scoring, old @scoring)
+  claim if (old self).is_in_step() { result.is_in_step() }
+  claim does_bounded_work()
+
+  score = @scoring.score(item)
+  proof if @is_in_step() {
+    follows_push_front(@rolling, @scoring.scores(@items()), score)
+  }
+
+  queue = (take @queue).push_front(item)
+  ScoredQueue { size: queue.size, queue, scoring: @scoring, rolling: @rolling.with_oldest(score) }
+}
+
+// Returns the item at the front and a version without it, or none if the queue is empty. Scores
+// aren't kept, so it scores that item again.
 pub fn ScoredQueue.pop(take self) -> (Frozen<T>, ScoredQueue<T>)? {
   claim if result is some((oldest, rest)) {
     identical([oldest.value] + rest.items(), (old self).items())
@@ -134,7 +151,7 @@ pub fn ScoredQueue.pop(take self) -> (Frozen<T>, ScoredQueue<T>)? {
   (item, ScoredQueue { size: queue.size, queue, scoring: @scoring, rolling })
 }
 
-// Calls `combine` with the result so far and each item, oldest first. If it fails, the fold stops
+// Calls `combine` with the result so far and each item, from the front. If it fails, the fold stops
 // and passes the failure on. This takes linear time.
 pub fn ScoredQueue.fold<T: Owned, A, E>(
   self,
@@ -155,7 +172,7 @@ pub fn ScoredQueue.fold<T: Owned, A, E>(
   @queue.fold(initial, combine)
 }
 
-// A copy of each item, oldest first.
+// A copy of each item, from the front.
 pub fn ScoredQueue.to_list<T: Owned + Copy>(self) -> List<T> {
   claim identical(result, @items())
   claim terminates

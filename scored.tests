@@ -18,8 +18,8 @@ fn expect_agreement(queue: ScoredQueue<Int>, model: List<Int>) {
   expect queue.fingerprint() == queue_of(model).fingerprint()
 }
 
-// Some pushes and then some pops on an earlier version, which `versions_back` picks.
-data Branch { versions_back: u8, pushed: List<Int>, pops: PopCount }
+// Some pushes at each end and then some pops, on an earlier version that `versions_back` picks.
+data Branch { versions_back: u8, pushed: List<Int>, pushed_front: List<Int>, pops: PopCount }
 type PopCount = Int where 0 <= it <= 12
 
 test "a tree of scored versions agrees with a tree of lists" (branches: List<Branch>) {
@@ -28,7 +28,8 @@ test "a tree of scored versions agrees with a tree of lists" (branches: List<Bra
     (parent, items) = versions[versions.size - 1 - Int(branch.versions_back) % versions.size]
     var queue = parent
     for item in branch.pushed { queue = queue.push(item) }
-    model = items + branch.pushed
+    for item in branch.pushed_front { queue = queue.push_front(item) }
+    model = branch.pushed_front.reversed() + items + branch.pushed
     pops = min(branch.pops, model.size)
     versions.push((after_pops(queue, pops), model[pops..]))
   }
@@ -82,4 +83,54 @@ test "a fold of a scored queue stops at its closure's first failure" {
     if item > 5 { fail TooLarge { item } }
     sum + item
   }) fails TooLarge { item: 8 }
+}
+
+test "a push at the front goes ahead of the rest, and leaves the old version alone" {
+  before = queue_of([]).push(1).push(2).push(3)
+  after = before.push_front(0)
+  expect after.size == 4 and after.peek() == 0 and "{after}" == "[0, 1, 2, 3]"
+  expect "{before}" == "[1, 2, 3]"
+}
+
+test "an empty queue takes a push at the front" {
+  seven = queue_of([]).push_front(7)
+  expect_agreement(seven, [7])
+  expect_agreement(after_pops(seven, 1), [])
+  expect_agreement(seven.push(8), [7, 8])
+}
+
+test "the item that was pushed at the front last comes out first" {
+  queue = queue_of([3]).push_front(2).push_front(1).push(4).push_front(0)
+  items: List<Int> = [0, 1, 2, 3, 4]
+  for pops in 0..=5 { expect_agreement(after_pops(queue, pops), items[pops..]) }
+}
+
+test "what's left of a note plays in the next block" {
+  var notes = queue_of([5, 3, 4]), played = List<Int>(), snapshots = List<ScoredQueue<Int>>()
+  while notes.pop() is some((length, rest)) {
+    played.push(min(length.value, 2))
+    notes = if length.value > 2 { rest.push_front(length.value - 2) } else { rest }
+    snapshots.push(notes)
+  }
+
+  expect played == [2, 2, 1, 2, 1, 2, 2]
+  expect_agreement(snapshots[0], [3, 3, 4])
+}
+
+test "two pushes at the front of one version don't see each other" {
+  trunk = queue_of([1, 2])
+  (eight, nine) = (trunk.push_front(8), trunk.push_front(9))
+  expect eight != nine
+  expect_agreement(eight, [8, 1, 2])
+  expect_agreement(nine, [9, 1, 2])
+  expect_agreement(after_pops(each(eight, nine), 1), [1, 2])
+}
+
+test "an item that can't be copied, compared or printed can be pushed at the front" {
+  queue = ScoredQueue.of([Ticket { number: 1 }], ticket_score).push(Ticket { number: 2 })
+  replaced = after_pops(queue, 1).push_front(Ticket { number: 3 })
+  (first, rest) = try replaced.pop()
+  (second, last) = try rest.pop()
+  expect first.number == 3 and second.number == 2 and last.is_empty()
+  expect replaced.fingerprint() == queue_of([3, 2]).fingerprint()
 }
