@@ -184,15 +184,17 @@ internal inline fn Chunk.item(self, newer: Size) -> read Item<T> {
   @links[newer / batch_size].batch[newer % batch_size]
 }
 
-// Replaces the item that has `newer` items after it. If its batch is shared, that's copied first.
-internal fn Chunk.set_item(edit self, newer: Size, item: Item<T>) {
+// Replaces the item that has `newer` items after it, and drops the batches before that item's. The
+// links still lead to the original batches, so keeping edited ones too could double the memory.
+internal fn Chunk.restart_at(edit self, newer: Size, item: Item<T>) {
   proved require newer < @count()
-  claim @count() == (old self).count()
+  claim newer < @count()
   claim identical(
     @items().last_items(newer + 1),
     [item.value] + (old self).items().last_items(newer),
   )
 
+  @links.truncate(newer / batch_size + 1)
   @links[newer / batch_size].edit_value(link => { link.batch[newer % batch_size] = item })
 }
 

@@ -37,13 +37,12 @@ test "a pile is folded oldest first" {
   expect visited == List.filled_by(batch_count * batch_size, i => i)
 }
 
-test "replacing an item changes nothing else, and leaves a copy of the chunk alone" {
-  changed_at = each(0..24)
+test "a chunk that's restarted keeps its newer items, and leaves its copies alone" {
+  start = each(0..24)
   original = Chunk.of(pile_of(3))
   var chunk = copy original
-  chunk.set_item(changed_at, Frozen.of(-1))
-  for newer in 0..24 {
-    expect chunk.item(newer).value == if newer == changed_at { -1 } else { 23 - newer }
-    expect original.item(newer).value == 23 - newer
-  }
+  chunk.restart_at(start, Frozen.of(-1))
+  expect chunk.item(start).value == -1 and chunk.size() == (start + 1).round_up(batch_size)
+  for newer in 0..start { expect chunk.item(newer).value == 23 - newer }
+  for newer in 0..24 { expect original.item(newer).value == 23 - newer }
 }

@@ -42,6 +42,28 @@ test "popped items don't pile up, and are freed a few chunks at a time" {
   tasks.isolated(limits: tasks.Limits { memory: 1 << 26 }, () => fill_turn_over_and_drain(size))
 }
 
+// Each item is popped and put back a few times, and then left out.
+fn fill_at_front_and_interrupt(size: Int) {
+  chunk_bytes = bytes_per_chunk()
+  at_start = bytes_left()
+
+  var queue = Queue.of(List.filled(size, 0))
+  for _ in 0..size { queue = queue.push_front(0) }
+  for round in 1..=4 * queue.size {
+    before = bytes_left()
+    (_, rest) = queue.pop() else panic("an item was lost")
+    queue = if round % 4 == 0 { rest } else { rest.push_front(round) }
+
+    expect bytes_left() - before <= 4 * chunk_bytes
+    expect at_start - bytes_left() <= (2 * queue.size / chunk_size + 2) * chunk_bytes
+  }
+}
+
+test "nor do items that were pushed at the front" {
+  size = each(5, 300, 4000, 20_000)
+  tasks.isolated(limits: tasks.Limits { memory: 1 << 26 }, () => fill_at_front_and_interrupt(size))
+}
+
 fn own_score(number: Int) -> Int { number }
 
 // Returns how many visits it made.

@@ -60,7 +60,7 @@ pub spec fn Queue.items(self) -> [T] {
 // nothing but that chunk's batches. This only counts calls of the functions that it names, so
 // work.tests counts every step.
 internal spec fn does_bounded_work() -> Bool {
-  Chunk.of.calls.size + Chunk.filled.calls.size + Chunk.set_item.calls.size <= 1
+  Chunk.of.calls.size + Chunk.filled.calls.size + Chunk.restart_at.calls.size <= 1
     and hood_melville.does_bounded_work()
     and Pile.batches never called
     and Chunk.fold never called
@@ -329,7 +329,7 @@ fn Parts.with_pile_as_chunk(take self) -> Parts<T> {
   self
 }
 
-// The item takes the place of the last one that was popped from the front chunk. If none has been,
+// The item takes the place just before the oldest in the front chunk. If there's no such place,
 // that chunk goes back to wait, and the item starts a new one.
 fn Parts.with_oldest(take self, item: Item<T>) -> Parts<T> {
   proved require @is_settled()
@@ -344,7 +344,7 @@ fn Parts.with_oldest(take self, item: Item<T>) -> Parts<T> {
   var Chunks { front, waiting } = chunks.into_owned()
   if @behind_oldest + 1 < front.size() {
     @behind_oldest += 1
-    front.edit_value(chunk => chunk.set_item(@behind_oldest, item))
+    front.edit_value(chunk => chunk.restart_at(@behind_oldest, item))
   } else {
     @behind_oldest = 0
     waiting = waiting.push_front(front)

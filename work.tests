@@ -37,18 +37,36 @@ fn add_cost(edit costs: Set<Work>, call: fn()) {
 }
 
 // Each amount of work that a call has done. The greatest alone would hide a cheap call that grows.
-data Costs { push: Set<Work> = Set(), pop: Set<Work> = Set(), peek: Set<Work> = Set() }
+data Costs {
+  push: Set<Work> = Set(),
+  push_front: Set<Work> = Set(),
+  pop: Set<Work> = Set(),
+  peek: Set<Work> = Set(),
+}
 
 // Tries each call on a version that stays in use, so the work includes copying it.
 fn Costs.try_calls(edit self, version: Queue<Int>) {
   add_cost(edit @push, () => { _ = version.push(0) })
+  add_cost(edit @push_front, () => { _ = version.push_front(0) })
   add_cost(edit @pop, () => { _ = version.pop() })
   add_cost(edit @peek, () => { _ = version.peek() })
 }
 
 // Pushes and then pops in each round, and tries every version on the way.
-fn Costs.run(edit self, edit queue: Queue<Int>, rounds: Int, pushes: Int = 0, pops: Int = 0) {
+fn Costs.run(
+  edit self,
+  edit queue: Queue<Int>,
+  rounds: Int,
+  pushes: Int = 0,
+  pops: Int = 0,
+  front_pushes: Int = 0,
+) {
   for _ in 0..rounds {
+    for _ in 0..front_pushes {
+      queue = queue.push_front(0)
+      @try_calls(queue)
+    }
+
     for _ in 0..pushes {
       queue = queue.push(0)
       @try_calls(queue)
@@ -80,12 +98,28 @@ test "calls cost the same in a queue of 260,000 items as in one of 4,000" {
   expect costs_with(64 * small_size) == costs_with(small_size)
 }
 
-data Run { rounds: u8, pushes: RunLength, pops: RunLength }
+// Fills a queue from the front and then from the back, and drains it.
+fn front_costs_with(size: Int) -> Costs {
+  var costs = Costs {}, queue = Queue<Int>.new()
+  costs.run(edit queue, size, front_pushes: 1)
+  costs.run(edit queue, size, pushes: 1)
+  costs.run(edit queue, 2 * size, pops: 1)
+  costs
+}
+
+test "calls cost the same after 65,000 pushes at the front as after 4,000" {
+  set_time_limit(120s)
+  expect front_costs_with(16 * small_size) == front_costs_with(small_size)
+}
+
+data Run { rounds: u8, pushes: RunLength, pops: RunLength, front_pushes: RunLength }
 type RunLength = Int where 0 <= it <= 8
 
 test "every call does little work, in any mix of pushes and pops" (runs: [Run; 6]) {
   var costs = Costs {}, queue = Queue<Int>.new()
-  for Run { rounds, pushes, pops } in runs { costs.run(edit queue, rounds, pushes, pops) }
+  for run in runs {
+    costs.run(edit queue, run.rounds, run.pushes, run.pops, run.front_pushes)
+  }
 }
 
 // The two largest sizes are in the first and second phases of a rotation of 511 chunks.
@@ -96,6 +130,13 @@ test "a fold and the conversions take linear time" {
   expect work_of(() => { queue = Queue.of(items) }).steps <= 100 + 40 * size
   expect work_of(() => { _ = queue.fold(0, (sum, item) => sum + item) }).steps <= 100 + 20 * size
   expect work_of(() => { _ = queue.to_list() }).steps <= 100 + 20 * size
+}
+
+test "so does a fold of items that were pushed at the front" {
+  size = each(7, 263, 150_000)
+  var queue = Queue<Int>.new()
+  for _ in 0..size { queue = queue.push_front(1) }
+  expect work_of(() => { _ = queue.fold(0, (sum, item) => sum + item) }).steps <= 100 + 20 * size
 }
 
 test "comparing and printing take linear time, and telling sizes apart takes constant time" {
@@ -128,6 +169,7 @@ fn scored_costs_with(size: Int) -> Costs {
     is_push = round < size or (round < 3 * size and round % 2 == 0)
     queue = if is_push { queue.push(0) } else { (queue.pop() else panic("an item was lost")).1 }
     add_cost(edit costs.push, () => { _ = queue.push(0) })
+    add_cost(edit costs.push_front, () => { _ = queue.push_front(0) })
     add_cost(edit costs.pop, () => { _ = queue.pop() })
     add_cost(edit costs.peek, () => { _ = (queue.peek(), queue.fingerprint(), queue.to_plain()) })
   }

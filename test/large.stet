@@ -57,18 +57,38 @@ fn check_recognition(queue: Queue<Int>) {
   check(seen.enter(scored) == (0, false), "an equal version gets the same id")
 }
 
+// The first half of these items go in at the front, while the second half go in at the back.
+fn pushed_at_both_ends(half: Size) -> Queue<Int> {
+  var queue = Queue<Int>.new()
+  for step in 0..half { queue = queue.push_front(half - 1 - step).push(half + step) }
+  queue
+}
+
+fn check_front_pushes(queue: Queue<Int>) {
+  (_, rest) = queue.pop() else panic("failed: an item was lost")
+  for item in 1..=reuses {
+    (first, again) = rest.push_front(-item).pop() else panic("an item was just pushed")
+    check(first.value == -item and again.peek() == 1, "a push at the front is popped first")
+    check(queue.push_front(-item).peek() == -item and queue.peek() == 0, "it changes no version")
+  }
+}
+
 fn main() {
   // These are just before a rotation, in its first phase, in its second and after it.
-  sizes = [0, 1000, 750_000, 1_100_000].map(extra => rotation_due + extra)
+  var sizes = [0, 1000, 750_000, 1_100_000].map(extra => rotation_due + extra)
   var queue = Queue<Int>.new(), versions = List<Queue<Int>>()
   for size in sizes {
     while queue.size < size { queue = queue.push(queue.size) }
     versions.push(queue)
   }
 
-  // The versions share most of their items, and several cores work on them at once.
+  sizes.push(4_000_000)
+  versions.push(pushed_at_both_ends(2_000_000))
+
+  // The first four share most of their items, and several cores work on them at once.
   _ = parallel.map(versions, version => {
     check_reuse(version)
+    check_front_pushes(version)
     check_recognition(version)
     check_drain(version, version.size)
   })
