@@ -194,8 +194,21 @@ internal fn Chunk.restart_at(edit self, newer: Size, item: Item<T>) {
     [item.value] + (old self).items().last_items(newer),
   )
 
-  @links.truncate(newer / batch_size + 1)
-  @links[newer / batch_size].edit_value(link => { link.batch[newer % batch_size] = item })
+  at = newer / batch_size
+  proof links_split(@links, at + 1)
+  @links.truncate(at + 1)
+
+  spec before = @links
+  @links[at].edit_value(link => { link.batch[newer % batch_size] = item })
+
+  // Only the oldest batch has changed.
+  prove identical(@links[..at], before[..at])
+  prove identical(listed_items(before), batch_items(before[at].batch) + listed_items(before[..at]))
+  prove identical(@items(), batch_items(@links[at].batch) + listed_items(before[..at]))
+  prove identical(
+    batch_items(@links[at].batch).last_items(newer % batch_size + 1),
+    [item.value] + batch_items(before[at].batch).last_items(newer % batch_size),
+  )
 }
 
 // Folds the newest `count` items, oldest first.

@@ -20,7 +20,14 @@ pub fn branch(version: Queue<Text>, take item: Text) -> (Queue<Text>, Queue<Text
   (version.push(item), version.pop().map(popped => popped.1))
 }
 
-// Popping until nothing is left gives all of the items, oldest first.
+// A pop undoes a push at the front.
+pub fn front_round_trip(version: Queue<Text>, item: Text) -> (Frozen<Text>, Queue<Text>)? {
+  claim result is some((first, rest)) and first.value == item and rest.items() == version.items()
+
+  version.push_front(item).pop()
+}
+
+// Popping until nothing is left gives all of the items, from the front.
 pub fn popped_items(version: Queue<Text>) -> List<Text> {
   claim result == version.items()
 
@@ -74,7 +81,7 @@ pub fn calls_on_ints<A: Owned, E>(
   take initial: A,
   combine: fn(take A, Int) -> A fails E,
 ) -> A fails E {
-  fold_with(other_calls(Queue.of(items).to_list(), item), initial, combine)
+  fold_with(other_calls(Queue.of(items).to_list(), item, item), initial, combine)
 }
 
 pub fn calls_on_texts<A: Owned, E>(
@@ -83,20 +90,21 @@ pub fn calls_on_texts<A: Owned, E>(
   take initial: A,
   combine: fn(take A, Text) -> A fails E,
 ) -> A fails E {
-  fold_with(other_calls(Queue.of(items).to_list(), item), initial, combine)
+  fold_with(other_calls(Queue.of(items).to_list(), item, item), initial, combine)
 }
 
 pub fn calls_on_tickets<A: Owned, E>(
   take items: List<Ticket>,
-  take item: Ticket,
+  take first: Ticket,
+  take last: Ticket,
   take initial: A,
   combine: fn(take A, Ticket) -> A fails E,
 ) -> A fails E {
-  fold_with(other_calls(items, item), initial, combine)
+  fold_with(other_calls(items, first, last), initial, combine)
 }
 
-fn other_calls<T: Owned>(take items: List<T>, take item: T) -> Queue<T> {
-  queue = Queue.of(items).push(item)
+fn other_calls<T: Owned>(take items: List<T>, take first: T, take last: T) -> Queue<T> {
+  queue = Queue.of(items).push_front(first).push(last)
   if queue.is_empty() or queue.peek() is none { return Queue.new() }
   snapshot((queue.pop() else return queue).1)
 }
@@ -149,25 +157,47 @@ pub fn fingerprint_forgets(oldest: Int, items: List<Int>, newest: Int) -> Bool {
   rest.fingerprint() == ScoredQueue.of(items + [newest], own_score).fingerprint()
 }
 
+// Nor does the end that an item was pushed at.
+pub fn fingerprint_ignores_ends(first: Int, items: List<Int>) -> Bool {
+  claim result
+
+  ScoredQueue.of(items, own_score).push_front(first).fingerprint()
+    == ScoredQueue.of([first] + items, own_score).fingerprint()
+}
+
+// A pop undoes a push at the front of a scored queue too, and restores its fingerprint.
+pub fn scored_front_round_trip(
+  version: ScoredQueue<Text>,
+  item: Text,
+) -> (Frozen<Text>, ScoredQueue<Text>)? {
+  claim result is some((first, rest)) and first.value == item and rest.items() == version.items()
+  claim if result is some((_, rest)) and version.is_in_step() {
+    rest.fingerprint() == version.fingerprint()
+  }
+
+  version.push_front(item).pop()
+}
+
 // As with a fold's closure, only a caller can claim that scoring ends and doesn't panic.
 pub fn scored_calls(
   take ints: List<Int>,
   take texts: List<Text>,
   take tickets: List<Ticket>,
+  take first_ticket: Ticket,
 ) -> (List<Int>, List<Text>, Queue<Ticket>) {
   claim terminates
   claim never panics
 
   (
-    other_scored_calls(ScoredQueue.of(ints, own_score)).to_list(),
-    other_scored_calls(ScoredQueue.of(texts, text_score)).to_list(),
-    other_scored_calls(ScoredQueue.of(tickets, ticket_score)).to_plain(),
+    other_scored_calls(ScoredQueue.of(ints, own_score), 0).to_list(),
+    other_scored_calls(ScoredQueue.of(texts, text_score), "").to_list(),
+    other_scored_calls(ScoredQueue.of(tickets, ticket_score), first_ticket).to_plain(),
   )
 }
 
 data RanOut {}
 
-fn other_scored_calls<T: Owned>(take queue: ScoredQueue<T>) -> ScoredQueue<T> {
+fn other_scored_calls<T: Owned>(take queue: ScoredQueue<T>, take first: T) -> ScoredQueue<T> {
   if queue.is_empty() or queue.peek() is none or queue.to_plain().is_empty() { return queue }
   _ = queue.fold(queue.fingerprint(), (left, _) => if left <= 0 {
     fail RanOut {}
@@ -177,7 +207,7 @@ fn other_scored_calls<T: Owned>(take queue: ScoredQueue<T>) -> ScoredQueue<T> {
     0
   }
 
-  scored_snapshot((queue.pop() else return queue).1)
+  scored_snapshot((queue.pop() else return queue).1.push_front(first))
 }
 
 fn scored_snapshot<T: Owned>(version: ScoredQueue<T>) -> ScoredQueue<T> {

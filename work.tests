@@ -29,7 +29,7 @@ test "an empty loop and a copy both count as work" {
 }
 
 // Checks each call as it's made, since a slow one could keep a long run from ever finishing. The
-// slowest takes 394 steps and 728 bytes, and this leaves room for Stet to count differently.
+// slowest takes 450 steps and 752 bytes, and this leaves room for Stet to count differently.
 fn add_cost(edit costs: Set<Work>, call: fn()) {
   work = work_of(call)
   expect work.steps <= 600 and work.bytes <= 1024

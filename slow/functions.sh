@@ -48,6 +48,7 @@ fn queue_functions() {
   (popped, rest) = steps.pop() else panic("an item was lost")
   step: fn(Int) -> Int = popped
   Console.print("{before} {composed(rest)} {composed(steps)} {step(100)}")
+  Console.print("{composed(rest.push_front(plus_one))}")
 }
 
 fn played(events: Queue<Event>) -> Int {
@@ -76,6 +77,7 @@ fn register_effects() {
   var seen = Register<Effect>.new(effect_score)
   Console.print("{seen.enter(Queue.of([Effect { apply: halved }]))}")
   Console.print("{seen.enter(rest)} {seen.id_of(effects) is none} {rest == effects} {rest}")
+  Console.print("{applied(rest.push_front(Effect { apply: plus_three }).to_plain())}")
 }
 
 fn main() {
@@ -91,8 +93,10 @@ END
 stet release
 test "$(out/main)" = "26 51 26
 26 51 26 50
+52
 500 350
 103 2 false
 (0, true)
 (0, false) true false [Effect { apply: halved }]
+51
 7"

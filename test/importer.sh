@@ -23,6 +23,12 @@ fn with_note(notes: Queue<Note>, take note: Note) -> Queue<Note> {
   notes.push(note)
 }
 
+fn with_first(notes: Queue<Note>, take note: Note) -> Queue<Note> {
+  claim identical(result.items(), [old note] + notes.items())
+
+  notes.push_front(note)
+}
+
 fn without_oldest(notes: Queue<Note>) -> Queue<Note>? {
   claim if result is some(rest) { identical(rest.items(), notes.items()[1..]) }
   claim never panics
@@ -70,6 +76,12 @@ fn repeated<T: Owned + Copy>(item: T) -> List<T> {
   rest.to_list()
 }
 
+fn alone_at_front<T: Owned + Copy>(item: T) -> List<T> {
+  claim identical(result, [item])
+
+  Queue<T>.new().push_front(item).to_list()
+}
+
 fn pattern_score(pattern: Pattern) -> Int { if pattern is :note(pitch) { pitch } else { 0 } }
 
 fn main() {
@@ -78,9 +90,12 @@ fn main() {
   var played = Register<Pattern>.new(pattern_score)
   Console.print("{patterns} {patterns.push(group) == patterns} {played.enter(patterns)}")
   Console.print("{repeated(Pattern.group(Queue.new())).size} {repeated(()).size}")
+  Console.print("{alone_at_front(group)} {alone_at_front(()).size}")
 
   notes = with_note(with_note(Queue.new(), Note { pitch: 440.0 }), Note { pitch: 220.0 })
   Console.print("{listed(notes).size} {without_oldest(notes)?.size else 0} {last_pitch(notes)}")
+
+  Console.print("{with_first(notes, Note { pitch: 55.0 }).peek()?.pitch else 0.0}")
 
   // The fold's claims leave out a closure that prints, but that mustn't get in its way.
   notes.fold((), (_, note) => Console.print("{note.pitch}"))
@@ -94,7 +109,9 @@ END
 stet prove
 test "$(stet run)" = "[group([note(60)])] false (0, true)
 2 2
+[group([note(60)])] 1
 2 1 220
+55
 440
 220
 false

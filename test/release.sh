@@ -30,6 +30,7 @@ fn make_every_call<T: Owned + Copy + Equal>(item: T) {
   (_, scored) = ScoredQueue<T>.of([item], zero<T>).push(item).pop() else panic("an item was lost")
   var seen = Register<T>.new(zero<T>)
   Console.print("{scored.to_plain() == rest} {seen.enter(scored)} {seen.id_of(rest) == 0}")
+  Console.print("{rest.push_front(item) == queue} {scored.push_front(item).size}")
 }
 
 fn main() {
@@ -46,7 +47,10 @@ if grep -E '^Proved +[0-9]+ claims?' release.txt; then exit 1; fi
 
 test "$(out/main)" = "2 false false true
 true (0, true) true
+true 2
 2 false false true
 true (0, true) true
+true 2
 2 false false true
-true (0, true) true"
+true (0, true) true
+true 2"
