@@ -46,6 +46,23 @@ fn reuse(queue: Queue<Int>) -> Int {
   sum
 }
 
+fn interrupt(take queue: Queue<Int>) -> Int {
+  var sum = 0
+  for item in 0..calls / 2 {
+    (first, rest) = queue.pop() else panic("the queue is empty")
+    sum += first.value
+    queue = rest.push_front(item)
+  }
+
+  sum
+}
+
+fn reuse_front(queue: Queue<Int>) -> Int {
+  var sum = 0
+  for item in 0..calls { sum += queue.push_front(item).size }
+  sum
+}
+
 fn fold(queue: Queue<Int>) -> Int {
   var sum = 0
   for _ in 0..calls / queue.size { sum = queue.fold(sum, (so_far, item) => so_far + item) }
@@ -69,6 +86,8 @@ fn main() {
     report("fill and drain, per call", size, () => fill_and_drain(size))
     report("push and pop, per call", size, () => turn_over(queue))
     report("reuse one version, per call", size, () => reuse(queue))
+    report("pop and put back, per call", size, () => interrupt(queue))
+    report("reuse at the front, per call", size, () => reuse_front(queue))
     report("fold, per item", size, () => fold(queue))
   }
 }
