@@ -25,19 +25,36 @@ fn main() {
 |-|-|-|
 | `Queue<T>.new()` | An empty queue | constant |
 | `push(item)` | A version with the item at the back | constant |
-| `pop()` | The oldest item and a version without it, or none if the queue is empty | constant |
-| `peek()` | A borrow of the oldest item, or none if the queue is empty | constant |
+| `push_front(item)` | A version with the item at the front, so that it's the next to be popped | constant |
+| `pop()` | The item at the front and a version without it, or none if the queue is empty | constant |
+| `peek()` | A borrow of the item at the front, or none if the queue is empty | constant |
 | `size`, `is_empty()` | How many items there are, and whether there are none | constant |
-| `fold(initial, combine)` | The result of `combine(so_far, item)` over the items, oldest first. It stops if `combine` fails | linear |
+| `fold(initial, combine)` | The result of `combine(so_far, item)` over the items, from the front. It stops if `combine` fails | linear |
 | `Queue.of(list)`, `to_list()` | A queue of a list's items, and a list of a queue's | linear |
 | `a == b`, if the items can be compared | Whether the lists of their items would be equal | constant if their sizes differ, and otherwise linear |
-| `"{queue}"`, if the items can be printed | What the list of its items would print. A log line quotes that as one text | linear |
+| `"{queue}"`, if the items can be printed | What the list of its items would print as ordinary text. `Log.line` and `Console.line` quote that as one text, where they'd quote a list's items one by one | linear |
 
 Items are shared between versions, so they needn't be copyable, except for `to_list`. That's why `pop` returns a `Frozen<T>`: read its fields directly, or the whole item as `.value`. If the item has a field named `value`, write `knob: Knob = popped` first. Stet can't share a value that borrows, has a cleanup or must be finished, so queue a `Text` and not a `Str`, and an id and not an open file.
 
 Stored functions can be queued too. To call one that you've popped, write `step: fn(Int) -> Int = popped` first. If your program has claims, its first release may take a few minutes, while Stet tries some of the queue's claims that it can't prove for functions, and doesn't need.
 
 demo/main.stet is a small backtracking simulator. To try it, run `stet build demo/main.stet -o tmp/demo && tmp/demo`.
+
+### Pushing at the front
+`push_front` is the one exception to first in, first out. It takes any item that `push` does, any number of times, and the item that was pushed there last comes out first.
+
+```stet
+import local/rtqueue { Queue }
+
+// A block plays at most 2 of a note's length, and what's left plays next.
+fn main() {
+  var lengths = Queue.of([5, 3])
+  while lengths.pop() is some((length, rest)) {
+    lengths = if length.value > 2 { rest.push_front(length.value - 2) } else { rest }
+    Console.print("{lengths}")  // [3, 3], [1, 3], [3], [1] and []
+  }
+}
+```
 
 ### Recognizing versions in a search
 A `Register` gives each distinct version an id, and copies none of its items. It's quickest with a `ScoredQueue`, which keeps a fingerprint of its items' scores. Give both the same scoring function:
@@ -63,7 +80,7 @@ fn main() {
 }
 ```
 
-A ScoredQueue has all of a Queue's calls, with the same bounds on time. A push and a pop each also score their item once. These are the other calls, where `version` is either kind of queue:
+A ScoredQueue has all of a Queue's calls, with the same bounds on time. A push at either end and a pop each also score their item once. These are the other calls, where `version` is either kind of queue:
 
 | Call | What it returns | Time |
 |-|-|-|
@@ -77,11 +94,11 @@ A ScoredQueue has all of a Queue's calls, with the same bounds on time. A push a
 | `id_count()` | How many ids have been given out | constant |
 
 - **A scoring function has to give equal items the same score,** including 0.0 and -0.0. Otherwise equal versions may get different ids. Any Int will do, and poor scores only cost time.
-- **It's a named function, which may store arguments,** as in `weight(_, table)`. A register knows its own by `==`, so each call compares those arguments too. Functions that are `==` have to score alike, so don't score by the order of a stored Set or Map, or the sign of a stored zero. One that stores a NaN is never recognized, which only costs time.
+- **It's a named function, which may store arguments,** as in `weight(_, table)`. A register knows its own by `==`, so each call compares those arguments too. Functions that are `==` have to score alike, so don't score by the order of a stored Set or Map, or the sign of a stored zero. Otherwise equal versions may get different ids, though unequal ones never share one. A function that stores a NaN is never recognized, which only costs time.
 - **Fingerprints have 61 bits,** so different scores rarely share one by chance, though they can be chosen to. A register always compares the items too.
 
 ### Under `must not panic`
-A push needs no check of the size:
+A push at either end needs no check of the size:
 
 ```stet
 must not panic
@@ -102,6 +119,8 @@ It follows Hood and Melville, but rotates chunks of 256 items instead of single 
 
 The chunks in between are popped from one linked stack and pushed on another. When the back grows longer than the front, a rotation starts to build the next front, and each chunk that's pushed or popped advances it by two steps. The unfinished rotation is plain data in the version, and rotation.stet describes it.
 
+A push at the front writes its item into the front chunk, after copying that chunk's list of batches if another version shares it. If the chunk has no room, it goes back to wait on a third stack, and the item starts a new one. So a pop and a peek have nowhere else to look.
+
 A ScoredQueue is a Queue with a rolling polynomial hash beside it, which fingerprint.stet describes. Comparing and printing make a temporary list of borrows, at 8 bytes for each item.
 
 ## Speed
@@ -119,21 +138,24 @@ bench/main.stet times single calls:
 |-|-:|-:|-:|-:|
 | A push or pop, in a steady stream | 6 ns | 6 ns | 5 ns | 7 ns |
 | The same, reusing one version | 12 ns | 13 ns | 220 ns | 250 ns |
+| A pop or a push at the front, in turn | 34 ns | 22 ns | 22 ns | 23 ns |
+| A push at the front, reusing one version | 70 ns | 95 ns | 105 ns | 110 ns |
 | A fold, for each item | 6 ns | 1 ns | 0.5 ns | 1.5 ns |
 
-The two larger versions are reused at their worst, where every push makes a chunk and starts a rotation. A long queue takes 11 bytes for each item, besides the item's own allocation, which is 16 bytes for an integer.
+The two larger versions are reused at their worst, where every push at the back makes a chunk and starts a rotation. A push at the front is at its worst, about 420 ns, when it copies a list of 32 batches. A long queue takes 11 bytes for each item, or about 22 for one that was pushed at the front, besides the item's own allocation, which is 16 bytes for an integer.
 
 **Freeing memory isn't covered by the constant bound.** A queue frees its popped items a few chunks at a time, so in a steady stream through a million items, the slowest call took about 0.1 ms. But dropping a large version frees, there and then, all that no other version holds. Every push allocates, and so do some pops, so they don't suit a callback that mustn't.
 
 ## What's proved
-- **Every version behaves like a plain list.** `push` adds to its back, `pop` and `peek` give its first item, and they give none only if it's empty. `size`, `is_empty`, `of` and `to_list` agree with that list.
+- **Every version behaves like a plain list.** `push` adds to its back and `push_front` to its front. `pop` and `peek` give its first item, and they give none only if it's empty. `size`, `is_empty`, `of` and `to_list` agree with that list.
+- **A pop undoes a push at the front.** It gives that item, and a version with the items that there were before.
 - **A fold takes the items in the order that popping would,** even in mid-rotation. It returns what folding that list would, or fails with the closure's first failure. This covers closures that edit nothing they've captured and use no ports.
 - **Every call ends, and none panics,** unless a fold's closure panics or never ends. The proofs assume that memory doesn't run out, and a push past 2^56 items counts as that.
-- **A push, pop or peek changes only a few cells.** On any version, it makes at most one chunk, of at most 32 batches. It adds at most one cell to the linked stacks, moves at most four between them, removes at most three, and never calls the functions that walk a stack or fold a chunk. This counts calls of those functions, so it wouldn't notice a new loop. The limit on all of a call's work is only tested.
+- **A push at either end, a pop or a peek changes only a few cells.** On any version, it makes or edits at most one chunk, of at most 32 batches. It adds at most one cell to the linked stacks, moves at most four between them, removes at most three, and never calls the functions that walk a stack or fold a chunk. This counts calls of those functions, so it wouldn't notice a new loop. The limit on all of a call's work is only tested.
 - **A rotation's leftovers are gone before the next one starts,** and an empty queue is identical to a new one, so it holds no items.
 - **Two versions are equal exactly when they have the same size, and equal items at each position.**
 - **A ScoredQueue behaves like the same list,** and changes as few cells. That its calls end and don't panic is proved with the scoring functions in proved.stet.
-- **A fingerprint depends only on the scores now queued, in their order,** after any pushes and pops.
+- **A fingerprint depends only on the scores now queued, in their order,** after any pops, and pushes at either end.
 - **Two versions get the same id from a register exactly when they're equal, and an id never changes,** whatever is entered in between. New ids count up from 0, and looking up gives the id that was entered. That equal versions share an id assumes the two promises about scoring above. The rest doesn't.
 
 The compiler also checks that peeking, copying a version, `fingerprint` and `to_plain` allocate nothing.
@@ -151,15 +173,16 @@ fn with_note(notes: Queue<Note>, take note: Note) -> Queue<Note> {
 }
 ```
 
-test/importer.sh does that in a separate program, for `push`, `pop`, `to_list` and `fold`, and for a ScoredQueue's items and a register's count. The claims about fingerprints, and about which versions share an id, use terms that only this package can name.
+test/importer.sh does that in a separate program, for `push`, `push_front`, `pop`, `to_list` and `fold`, and for a ScoredQueue's items and a register's count. The claims about fingerprints, and about which versions share an id, use terms that only this package can name.
 
 ## What's only tested
-- **That a push, pop or peek does a bounded amount of work.** work.tests counts the steps, including every loop's passes, and the bytes allocated by each call on every version as a queue fills, turns over and drains. The costs that each call can have must be exactly the same with 260,000 items as with 4,000, and every call has to stay under a fixed limit, in random mixes too. Freeing isn't counted, and work that only began in a longer queue wouldn't be noticed.
-- **That popped items are freed steadily.** As queues of up to 20,000 items turn over and drain, memory.tests checks that no push and pop free more than four chunks, and that a queue holds at most twice what its items need, plus two chunks.
+- **That a push, pop or peek does a bounded amount of work.** work.tests counts the steps, including every loop's passes, and the bytes allocated by each call on every version as a queue fills, turns over and drains. The costs that each call can have must be exactly the same with 260,000 items as with 4,000, and after 65,000 pushes at the front as after 4,000. Every call has to stay under a fixed limit, in random mixes too. Freeing isn't counted, and work that only began in a longer queue wouldn't be noticed.
+- **That popped items are freed steadily.** As queues of up to 20,000 items turn over and drain, or get as many again at the front, memory.tests checks that no push and pop free more than four chunks, and that a queue holds at most twice what its items need, plus two chunks.
 - **That `fold`, `of` and `to_list` take linear time.** work.tests limits their steps for each item. test/large.stet also reuses, folds and frees queues of millions of items, on several cores.
+- **That a program which never pushes at the front gets the same fingerprints as before.** fingerprint.tests has some fixed values.
 - **That a queue prints as its list would.**
 - **That different scores rarely share a fingerprint.** fingerprint.tests tries extreme scores, reorderings, runs of zeros and a pattern that defeats simpler hashes.
 - **The times of comparing, printing, scored queues and registers.** work.tests counts their steps, and test/large.stet runs them on millions of items. memory.tests keeps 16,369 versions of about 5,000 items in under 50 MB.
-- **That a change to one version leaves the others alone.** Stet's values guarantee it, and the proofs take that for granted. The tests compare versions with lists after their descendants have been made: every sequence of up to 13 calls, shorter ones where a chunk fills and the front runs out, and random trees that span many chunks.
+- **That a change to one version leaves the others alone.** Stet's values guarantee it, and the proofs take that for granted. The tests compare versions with lists after their descendants have been made: every sequence of up to 13 pushes and pops, or 6 with pushes at the front, shorter ones where a chunk fills and the front runs out, and random trees that span many chunks.
 - **That a program is released whatever it queues.** With no claims, it proves none of the queue's (test/release.sh). With a claim that has nothing to do with a queue, it needs no proof that compares its items (test/counts.sh). slow/functions.sh releases such a program that queues functions. The gate only runs that on a copy with fewer claims, so run it yourself after changing one.
 - **A fold whose closure edits a variable or uses a port.** It runs the same code as any other fold.
