@@ -147,21 +147,28 @@ The two larger versions are reused at their worst, where every push at the back 
 **Freeing memory isn't covered by the constant bound.** A queue frees its popped items a few chunks at a time, so in a steady stream through a million items, the slowest call took about 0.1 ms. But dropping a large version frees, there and then, all that no other version holds. Every push allocates, and so do some pops, so they don't suit a callback that mustn't.
 
 ## What's proved
+The proofs cover both kinds of queue, but only a few item types and scoring functions, which the next section lists.
+
 - **Every version behaves like a plain list.** `push` adds to its back and `push_front` to its front. `pop` and `peek` give its first item, and they give none only if it's empty. `size`, `is_empty`, `of` and `to_list` agree with that list.
 - **A pop undoes a push at the front.** It gives that item, and a version with the items that there were before.
 - **A fold takes the items in the order that popping would,** even in mid-rotation. It returns what folding that list would, or fails with the closure's first failure. This covers closures that edit nothing they've captured and use no ports.
-- **Every call ends, and none panics,** unless a fold's closure panics or never ends. The proofs assume that memory doesn't run out, and a push past 2^56 items counts as that.
+- **Every call ends, and none panics,** unless your fold's closure or scoring function panics or never ends. For printing, that's only tested. The proofs assume that memory doesn't run out, and a push past 2^56 items counts as that.
 - **A push at either end, a pop or a peek changes only a few cells.** On any version, it makes or edits at most one chunk, of at most 32 batches. It adds at most one cell to the linked stacks, moves at most four between them, removes at most three, and never calls the functions that walk a stack or fold a chunk. This counts calls of those functions, so it wouldn't notice a new loop. The limit on all of a call's work is only tested.
-- **A rotation's leftovers are gone before the next one starts,** and an empty queue is identical to a new one, so it holds no items.
+- **An empty queue holds no items,** and what one rotation leaves behind is released before the next one starts.
 - **Two versions are equal exactly when they have the same size, and equal items at each position.**
-- **A ScoredQueue behaves like the same list,** and changes as few cells. That its calls end and don't panic is proved with the scoring functions in proved.stet.
 - **A fingerprint depends only on the scores now queued, in their order,** after any pops, and pushes at either end.
-- **Two versions get the same id from a register exactly when they're equal, and an id never changes,** whatever is entered in between. New ids count up from 0, and looking up gives the id that was entered. That equal versions share an id assumes the two promises about scoring above. The rest doesn't.
+- **A register never gives unequal versions the same id, and an id never changes.** New ids count up from 0.
+- **A register finds a version that equals one entered earlier,** with `enter` or `id_of`, whatever was entered in between. This needs equal items to get the same score. A version that holds a NaN isn't even equal to itself, so it's never found.
+
+The proofs that a register finds a version, ends and doesn't panic assume the two promises about scoring. They also leave out one case: a version's scoring function is `==` to the register's without being exactly the same, as when they store equal Maps in different orders.
 
 The compiler also checks that peeking, copying a version, `fingerprint` and `to_plain` allocate nothing.
 
-### For which item types
-Stet proves generic code for one type at a time. All of the above is proved here for queues of `Int`, of `Text`, and of a record that holds a float and a Map and can't be copied, which has no `to_list`. For each, a fold is proved with any closure whose result is an `Int`, and a ScoredQueue's with one such closure. That record can't be compared, so `F64` takes its place for `==` and registers. proved.stet lists the types.
+### For which item types and scoring functions
+Stet proves generic code for one type at a time, so the proofs here cover the ones in proved.stet:
+- **Items:** `Int`, `Text`, and a record that holds a float and a Map. That record can't be copied or compared, so it has no `to_list`, and `F64` takes its place for `==` and registers.
+- **A fold's closure:** any whose result is an `Int`. A ScoredQueue's fold is proved with just one such closure.
+- **Scoring functions:** a few simple ones, such as an Int's own value or a Text's size. The proofs about scored queues, fingerprints and registers don't cover yours, even for these item types.
 
 **None of it is proved for your own type until you ask.** The queue can't look inside an item, so no claim depends on what an item is, though proofs about which items it holds may fail for stored functions. That only stops a release if a claim of yours relies on them. To have one proved for your type, or for your closure, claim it of a function that makes the call, and run `stet prove`. `items()` is the list that a version stands for:
 
@@ -173,7 +180,7 @@ fn with_note(notes: Queue<Note>, take note: Note) -> Queue<Note> {
 }
 ```
 
-test/importer.sh does that in a separate program, for `push`, `push_front`, `pop`, `to_list` and `fold`, and for a ScoredQueue's items and a register's count. The claims about fingerprints, and about which versions share an id, use terms that only this package can name.
+test/importer.sh does that in a separate program, for `push`, `push_front`, `pop`, `to_list` and `fold`, and for a ScoredQueue's items and a register's count. You can't do it for fingerprints, or for which versions share an id, because those claims use terms that only this package can name.
 
 ## What's only tested
 - **That a push, pop or peek does a bounded amount of work.** work.tests counts the steps, including every loop's passes, and the bytes allocated by each call on every version as a queue fills, turns over and drains. The costs that each call can have must be exactly the same with 260,000 items as with 4,000, and after 65,000 pushes at the front as after 4,000. Every call has to stay under a fixed limit, in random mixes too. Freeing isn't counted, and work that only began in a longer queue wouldn't be noticed.
