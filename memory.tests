@@ -64,6 +64,58 @@ test "nor do items that were pushed at the front" {
   tasks.isolated(limits: tasks.Limits { memory: 1 << 26 }, () => fill_at_front_and_interrupt(size))
 }
 
+type Payload = List<u8>
+
+const payload_size = 200
+
+fn payload() -> Payload { List.filled(payload_size, u8(0)) }
+
+// An item may hold any amount of memory, such as earlier versions, so not even one may be kept.
+// With `is_shared`, the old version outlives the pop, which then has to copy what it changes.
+fn expect_pop_lets_go(take queue: Queue<Payload>, is_shared: Bool) -> Queue<Payload> {
+  var old_versions = List<Queue<Payload>>()
+  if is_shared { old_versions.push(queue) }
+  (item, rest) = queue.pop() else panic("an item was lost")
+  old_versions.clear()
+
+  var popped: List<Frozen<Payload>> = [item]
+  before = bytes_left()
+  popped.clear()
+  expect bytes_left() - before >= payload_size
+  rest
+}
+
+data Run { rounds: u8, pushes: RunLength, front_pushes: RunLength, pops: RunLength }
+type RunLength = Int where 0 <= it <= 8
+
+fn run_and_drain(start_size: Int, runs: [Run], is_shared: Bool) {
+  var queue = Queue.of(List.filled(start_size, payload()))
+  for run in runs {
+    for _ in 0..run.rounds {
+      for _ in 0..run.pushes { queue = queue.push(payload()) }
+      for _ in 0..run.front_pushes { queue = queue.push_front(payload()) }
+      for _ in 0..min(run.pops, queue.size) { queue = expect_pop_lets_go(queue, is_shared) }
+    }
+  }
+
+  while not queue.is_empty() { queue = expect_pop_lets_go(queue, is_shared) }
+}
+
+test "no version holds an item that it has popped" (chunks: u8, runs: [Run; 4], is_shared: Bool) {
+  start_size = Int(chunks) % 32 * chunk_size
+  tasks.isolated(limits: tasks.Limits { memory: 1 << 26 }, () => {
+    run_and_drain(start_size, runs, is_shared)
+  })
+}
+
+// Each chunk advances a rotation, so these start to drain at every stage of one.
+test "nor does one that's drained in mid-rotation" {
+  (chunks, is_shared) = (each(1..=32), each(false, true))
+  tasks.isolated(limits: tasks.Limits { memory: 1 << 26 }, () => {
+    run_and_drain(chunks * chunk_size + 20, [], is_shared)
+  })
+}
+
 fn own_score(number: Int) -> Int { number }
 
 // Returns how many visits it made.
