@@ -18,19 +18,22 @@ internal type LinkedQueue<T: Owned> {
   claim @parts.frees_in_time(calls_behind: 0)
 
 // Items are popped from `front` and pushed on `back`. As soon as the back holds more than half of
-// them, a rotation takes it over and starts to build the next front. Each push and pop advances
-// that, so it's finished before the front runs out, and before another has to start.
+// them, a rotation takes it over and starts to build the next middle. Each push and pop advances
+// that, so it's finished before the older items run out, and before another has to start.
+//
+// Hood and Melville rotate the front itself, but then the rotation's copy keeps what's popped. Here
+// the front is never copied, and the middle replaces it when it runs out.
 type Parts<T: Owned> {
   front: Stack<T>,
+  middle: Stack<T>,
   rotation: Rotation<T>?,
   back: Stack<T>,
   back_size: Size,
-  leftovers: Leftovers<T>,
-}
 
-// What the last rotation no longer needs. Freeing that all at once would stall the call that
-// finished it, so each later call frees a little.
-type Leftovers<T: Owned> { old_front: Stack<T>, skipped: Stack<T> }
+  // The middle that the last rotation replaced. Freeing that all at once would stall the call that
+  // finished it, so each later call frees a cell, which keeps it ahead of the pops.
+  leftovers: Stack<T>,
+}
 
 // The plain list that a version stands for, oldest first. The claims are written in terms of it.
 internal spec fn LinkedQueue.items(self) -> [T] { @ahead.items() + @parts.items() }
@@ -47,8 +50,15 @@ internal spec fn does_bounded_work() -> Bool {
 internal fn LinkedQueue.new() -> LinkedQueue<T> {
   claim result.items().size == 0
 
-  leftovers = Leftovers<T> { old_front: Stack.new(), skipped: Stack.new() }
-  parts = Parts { front: Stack.new(), rotation: none, back: Stack.new(), back_size: 0, leftovers }
+  parts = Parts<T> {
+    front: Stack.new(),
+    middle: Stack.new(),
+    rotation: none,
+    back: Stack.new(),
+    back_size: 0,
+    leftovers: Stack.new(),
+  }
+
   LinkedQueue { ahead: Stack.new(), ahead_size: 0, parts, size: 0 }
 }
 
@@ -94,8 +104,12 @@ internal fn LinkedQueue.pop(take self) -> (Frozen<T>, LinkedQueue<T>)? {
     return (first, self)
   }
 
+  if @parts.front.is_empty() {
+    @parts.front = replace(edit @parts.middle, Stack.new())
+    if edit @parts.rotation is some(rotation) { rotation.give_up_middle() }
+  }
+
   item = try @parts.front.pop()
-  if edit @parts.rotation is some(rotation) { rotation.skip_oldest() }
   @size -= 1
   @parts.rotate(@size)
   (item, self)
@@ -111,7 +125,8 @@ internal fn LinkedQueue.in_order(self) -> List<read T> {
   list.reserve(@size)
   @ahead.lend_top_first(edit list)
   @parts.front.lend_top_first(edit list)
-  if @parts.rotation is some(rotation) { rotation.lend_items(edit list, start: @ahead_size) }
+  @parts.middle.lend_top_first(edit list)
+  if @parts.rotation is some(rotation) { rotation.lend_items(edit list) }
   @parts.back.lend_bottom_first(edit list)
   list
 }
@@ -125,37 +140,29 @@ fn Parts.rotate(edit self, size: Size) {
   claim @frees_in_time(calls_behind: 0)
 
   // A rotation's leftovers are gone before the next one starts.
-  claim before Rotation.new { (old self).leftovers.pops_left() == 0 }
+  claim before Rotation.new { (old self).leftovers.items().size == 0 }
 
-  front_size = size - @back_size
-  if @back_size > front_size {
-    @rotation = Rotation.new(@front, front_size, replace(edit @back, Stack.new()))
+  if @back_size > size - @back_size {
+    @rotation = Rotation.new(@middle, replace(edit @back, Stack.new()))
     @back_size = 0
   }
 
-  edit rotation = @rotation else return @leftovers.free_some()
+  edit rotation = @rotation else {
+    _ = @leftovers.pop()
+    return
+  }
+
   rotation.step()
   rotation.step()
   if rotation.is_finished() {
-    (new_front, skipped) = rotation.into_stacks()
+    @leftovers = replace(edit @middle, rotation.into_middle())
     @rotation = none
-    @leftovers = Leftovers { old_front: replace(edit @front, new_front), skipped }
   }
 }
 
-fn Leftovers.free_some(edit self) {
-  claim @pops_left() == max((old self).pops_left() - 1, 0)
-
-  _ = @old_front.pop()
-  _ = @skipped.pop()
-}
-
-// How many calls of `free_some` it will take to free them all.
-spec fn Leftovers.pops_left(self) -> Int { max(@old_front.items().size, @skipped.items().size) }
-
 spec fn Parts.items(self) -> [T] {
-  older = if @rotation is some(rotation) { rotation.items() } else { @front.items() }
-  older + @back.bottom_first()
+  rotating: [T] = if @rotation is some(rotation) { rotation.items() } else { [] }
+  @front.items() + @middle.items() + rotating + @back.bottom_first()
 }
 
 // How many more calls can be made before the back holds more than half of the items.
@@ -168,22 +175,22 @@ spec fn Parts.is_on_schedule(self, calls_behind: Int) -> Bool {
   if @back_size != @back.items().size { return false }
   rotation = @rotation else return slack + calls_behind >= 0
 
-  identical(@front.items().first_items(rotation.pending), rotation.pending_items())
-    and @front.items().size <= rotation.items().size
-    // The front won't run out first.
-    and rotation.pending + calls_behind >= max(rotation.reversals_left(), 1)
+  identical(rotation.outcome(), @middle.items() + rotation.items())
+    and rotation.appends_left() <= @middle.items().size
+    // The older items won't run out first.
+    and @front.items().size + @middle.items().size + calls_behind
+      >= max(rotation.reversals_left(), 1)
     // Nor will the next rotation be due.
-    and slack + calls_behind >= max(rotation.reversals_left() + rotation.pending, calls_behind)
+    and slack + calls_behind
+      >= max(rotation.reversals_left() + rotation.appends_left(), calls_behind)
 }
 
 // Whether the leftovers will be gone by the time that the next rotation is due.
 spec fn Parts.frees_in_time(self, calls_behind: Int) -> Bool {
   calls_left = @slack() + calls_behind
-  rotation = @rotation else return @leftovers.pops_left() <= calls_left
+  rotation = @rotation else return @leftovers.items().size <= calls_left
 
-  // A rotation takes two steps in each call, and will leave the rest of the front, and the part
-  // that it has skipped.
-  steps_left = max(rotation.reversals_left() + rotation.pending, 1)
-  @leftovers.pops_left() == 0
-    and steps_left + 2 * (@front.items().size + rotation.skipped()) <= 2 * calls_left
+  // A rotation takes two steps in each call, and will leave the middle.
+  steps_left = max(rotation.reversals_left() + rotation.appends_left(), 1)
+  @leftovers.items().size == 0 and steps_left + 2 * @middle.items().size <= 2 * calls_left
 }

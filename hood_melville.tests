@@ -29,8 +29,7 @@ fn Version.expect_agreement(self) {
   // Leftovers are gone before the next rotation makes more, and an empty queue keeps no items
   // alive.
   if @queue.parts.rotation is not none or @queue.size == 0 {
-    leftovers = @queue.parts.leftovers
-    expect leftovers.old_front.is_empty() and leftovers.skipped.is_empty()
+    expect @queue.parts.leftovers.is_empty()
   }
 }
 

@@ -1,74 +1,68 @@
-// A rotation works out a queue's next front, which is its front followed by its back in reverse. It
-// does that a step at a time, and is plain data in between, so every version has its own progress.
+// A rotation works out a queue's next middle, which is its middle followed by its back in reverse.
+// It does that a step at a time, and is plain data in between, so every version has its own
+// progress.
 //
-// It has two phases. Each line shows the stacks, top first, for a queue of 1 to 5:
+// It has two phases. Each line shows the stacks, top first, for a middle of 1 and 2:
 //
-//                 old_front  old_back  reversed_front  new_front
-//     start       1 2        5 4 3
-//     reversed                         2 1             3 4 5
-//     appended                                         1 2 3 4 5
+//                 old_middle  old_back  reversed_middle  reversed_back  new_middle
+//     start       1 2         5 4 3
+//     reversed                          2 1              3 4 5          3 4 5
+//     appended                                           3 4 5          1 2 3 4 5
 //
-// Meanwhile the queue pops from its own copy of the old front. What it pops is at the bottom of
-// reversed_front, so the second phase leaves those items out by stopping early.
+// The oldest item is at the bottom of reversed_middle, where no pop could release it. So before the
+// queue pops from its middle, the rotation gives up its copy, and goes on with the back alone.
 import ./stack { Stack }
 
 internal type Rotation<T: Owned> {
-  old_front: Stack<T>,
+  old_middle: Stack<T>,
   old_back: Stack<T>,
-  reversed_front: Stack<T>,
-  new_front: Stack<T>,
-
-  // How many items of the old front have been neither popped nor put on the new front.
-  internal readonly pending: Size,
+  reversed_middle: Stack<T>,
+  reversed_back: Stack<T>,
+  new_middle: Stack<T>,
 }
-  // The back is one item longer, so the first phase can end when the back runs out.
-  claim @old_front.items().size == max(@old_back.items().size - 1, 0)
-  claim @pending <= @old_front.items().size + @reversed_front.items().size
+  // The back is no shorter, so the first phase can end when the back runs out.
+  claim @old_middle.items().size <= @old_back.items().size
+  claim if @old_back.items().size > 0 { identical(@new_middle.items(), @reversed_back.items()) }
 
-// The pending items, oldest first.
-internal spec fn Rotation.pending_items(self) -> [T] {
-  whole_front = @reversed_front.bottom_first() + @old_front.items()
-  whole_front[whole_front.size - @pending..]
-}
+// The items that it took from the back, oldest first.
+internal spec fn Rotation.items(self) -> [T] { @old_back.bottom_first() + @reversed_back.items() }
 
-// What the new front will be, oldest first.
-internal spec fn Rotation.items(self) -> [T] {
-  @pending_items() + @old_back.bottom_first() + @new_front.items()
+// What the new middle will be, oldest first. Together with `items`, it's all that the stacks hold.
+internal spec fn Rotation.outcome(self) -> [T] {
+  @reversed_middle.bottom_first()
+    + @old_middle.items()
+    + @old_back.bottom_first()
+    + @new_middle.items()
 }
 
 // The steps that are left in the first phase.
 internal spec fn Rotation.reversals_left(self) -> Int { @old_back.items().size }
 
-// How many items of the old front the queue has popped. They're left over when the rotation ends.
-internal spec fn Rotation.skipped(self) -> Int {
-  @old_front.items().size + @reversed_front.items().size - @pending
+// The steps that are left in the second.
+internal spec fn Rotation.appends_left(self) -> Int {
+  @old_middle.items().size + @reversed_middle.items().size
 }
 
-// The back has to have one more item than the front, which has `front_size`.
-internal fn Rotation.new(
-  take front: Stack<T>,
-  front_size: Size,
-  take back: Stack<T>,
-) -> Rotation<T> {
-  proved require front.items().size == front_size and back.items().size == front_size + 1
-  claim identical(result.items(), (old front).items() + (old back).bottom_first())
-  claim identical(result.pending_items(), (old front).items())
-  claim result.pending == front_size and result.reversals_left() == front_size + 1
-  claim result.skipped() == 0
+internal fn Rotation.new(take middle: Stack<T>, take back: Stack<T>) -> Rotation<T> {
+  proved require middle.items().size <= back.items().size
+  claim identical(result.items(), (old back).bottom_first())
+  claim identical(result.outcome(), (old middle).items() + result.items())
+  claim result.reversals_left() == (old back).items().size
+  claim result.appends_left() == (old middle).items().size
 
   Rotation {
-    old_front: front,
+    old_middle: middle,
     old_back: back,
-    reversed_front: Stack.new(),
-    new_front: Stack.new(),
-    pending: front_size,
+    reversed_middle: Stack.new(),
+    reversed_back: Stack.new(),
+    new_middle: Stack.new(),
   }
 }
 
 internal fn Rotation.is_finished(self) -> Bool {
-  claim result == (@pending == 0 and @reversals_left() == 0)
+  claim result == (@reversals_left() == 0 and @appends_left() == 0)
 
-  @pending == 0 and @old_back.is_empty()
+  @old_back.is_empty() and @reversed_middle.is_empty()
 }
 
 // Moves at most two items. It does nothing once the rotation is finished.
@@ -76,49 +70,43 @@ internal fn Rotation.step(edit self) {
   spec before = old self
 
   claim identical(@items(), before.items())
-  claim identical(@pending_items(), before.pending_items()[..@pending])
+  claim identical(@outcome(), before.outcome())
   claim @reversals_left() == max(before.reversals_left() - 1, 0)
-  claim @pending
-    == if before.reversals_left() > 0 { before.pending } else { max(before.pending - 1, 0) }
-  claim @skipped() == before.skipped()
+  claim @appends_left()
+    == max(before.appends_left() - if before.reversals_left() > 0 { 0 } else { 1 }, 0)
 
   if not @old_back.is_empty() {
-    @old_back.move_top_to(edit @new_front)
-    if not @old_front.is_empty() { @old_front.move_top_to(edit @reversed_front) }
-  } else if @pending > 0 {
-    @reversed_front.move_top_to(edit @new_front)
-    @pending -= 1
+    @old_back.move_top_to(edit @reversed_back)
+    @new_middle = @reversed_back
+    if not @old_middle.is_empty() { @old_middle.move_top_to(edit @reversed_middle) }
+  } else if not @reversed_middle.is_empty() {
+    @reversed_middle.move_top_to(edit @new_middle)
   }
 }
 
-// Leaves the oldest item out of the new front, because the queue has popped it.
-internal fn Rotation.skip_oldest(edit self) {
-  proved require @pending > 0
-  claim identical(@items(), (old self).items()[1..])
-  claim identical(@pending_items(), (old self).pending_items()[1..])
-  claim @pending == old @pending - 1 and @reversals_left() == (old self).reversals_left()
-  claim @skipped() == (old self).skipped() + 1
+// Drops all that it has of the middle, because the queue is about to pop from that.
+internal fn Rotation.give_up_middle(edit self) {
+  claim identical(@items(), (old self).items())
+  claim identical(@outcome(), @items())
+  claim @reversals_left() == (old self).reversals_left() and @appends_left() == 0
 
-  @pending -= 1
+  @old_middle = Stack.new()
+  @reversed_middle = Stack.new()
+  @new_middle = @reversed_back
 }
 
-// Takes a finished rotation apart, into the new front and the items that were left out of it.
-internal fn Rotation.into_stacks(take self) -> (Stack<T>, Stack<T>) {
-  proved require @pending == 0 and @reversals_left() == 0
-  claim identical(result.0.items(), (old self).items())
-  claim result.1.items().size == (old self).skipped()
+internal fn Rotation.into_middle(take self) -> Stack<T> {
+  proved require @reversals_left() == 0 and @appends_left() == 0
+  claim identical(result.items(), (old self).outcome())
 
-  (@new_front, @reversed_front)
+  @new_middle
 }
 
-// Turns a list that has the queue's front at `start` into one with what the new front will be.
-internal fn Rotation.lend_items(self, edit list: List<read T>, start: Size) {
+// Adds a borrow of each item that it took from the back, oldest first.
+internal fn Rotation.lend_items(self, edit list: List<read T>) {
   from self
-  proved require start + @pending <= list.size
-  proved require identical(list[start..start + @pending], @pending_items())
-  claim identical(list, (old list)[..start] + @items())
+  claim identical(list, old list + @items())
 
-  list.truncate(start + @pending)  // The rest are on the new front already.
   @old_back.lend_bottom_first(edit list)
-  @new_front.lend_top_first(edit list)
+  @reversed_back.lend_top_first(edit list)
 }
