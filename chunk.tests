@@ -17,18 +17,18 @@ test "a pile lends its batches newest first" {
   expect pile_of(3).batches().map(batch => batch[0].value) == [23, 15, 7]
 }
 
-test "a chunk has its pile's items" {
-  batch_count = each(1, 2, most_batches)
-  chunk = Chunk.of(pile_of(batch_count))
-  size = batch_count * batch_size
-  expect chunk.size() == size
-  for newer in 0..size { expect chunk.item(newer).value == size - 1 - newer }
-}
+fn listed(chunk: Chunk<Int>) -> List<Int> { chunk.fold(List<Int>(), (list, item) => list + [item]) }
 
-test "a chunk's fold can start at any item" {
-  count = each(0..=24)
-  visited = Chunk.of(pile_of(3)).fold(count, List<Int>(), (list, item) => list + [item])
-  expect visited == List.filled_by(count, i => 24 - count + i)
+test "a chunk has its pile's items, and gives them up a batch at a time" {
+  batch_count = each(1, 2, most_batches)
+  var chunk = Chunk.of(pile_of(batch_count))
+  for removed in 0..batch_count {
+    if removed > 0 { chunk.remove_oldest() }
+    first = removed * batch_size
+    expect chunk.batch_count() == batch_count - removed
+    expect chunk.oldest().map(item => item.value - first) == [7, 6, 5, 4, 3, 2, 1, 0]
+    expect listed(chunk) == List.filled_by(batch_count * batch_size - first, i => first + i)
+  }
 }
 
 test "a pile is folded oldest first" {
@@ -37,12 +37,12 @@ test "a pile is folded oldest first" {
   expect visited == List.filled_by(batch_count * batch_size, i => i)
 }
 
-test "a chunk that's restarted keeps its newer items, and leaves its copies alone" {
-  start = each(0..24)
+test "a chunk takes a batch ahead of its others, and leaves its copies alone" {
   original = Chunk.of(pile_of(3))
   var chunk = copy original
-  chunk.restart_at(start, Frozen.of(-1))
-  expect chunk.item(start).value == -1 and chunk.size() == (start + 1).round_up(batch_size)
-  for newer in 0..start { expect chunk.item(newer).value == 23 - newer }
-  for newer in 0..24 { expect original.item(newer).value == 23 - newer }
+  chunk.remove_oldest()
+  chunk.add_oldest([Frozen.of(-1); batch_size])
+  expect listed(chunk) == List.filled_by(24, i => if i < batch_size { -1 } else { i })
+  expect listed(original) == List.filled_by(24, i => i)
+  expect listed(Chunk.of_batch(original.oldest())) == List.filled_by(batch_size, i => i)
 }

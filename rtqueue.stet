@@ -5,12 +5,12 @@
 
 pub module
 
-import ./chunk { Chunk, Pile, Position, most_batches }
+import ./chunk { Chunk, Pile, most_batches }
 import ./folding { Outcome, appends, fold_collects, fold_lends, fold_of_joined, lends, list_fold }
 import ./hood_melville { LinkedQueue, most_items }
 import ./register
 import ./scored
-import ./tray { Item, Tray, batch_size }
+import ./tray { Batch, Item, Tray, batch_items, batch_size, tray_after_oldest }
 
 // A queue that also gives a fingerprint of its items.
 pub type ScoredQueue<T: Owned> = scored.ScoredQueue<T>
@@ -28,26 +28,19 @@ pub type Queue<T: Owned> { parts: Parts<T>, pub readonly size: Size }
 // A rotation costs far more than the rest of a call, so it moves whole chunks of items, and few
 // calls have to advance it. An item passes through these parts from right to left:
 //
-//     chunks.front      chunks.waiting      pile                  tray
-//     is popped from    rotates             fills up to a chunk   fills up to a batch
+//     front           chunks.oldest     chunks.waiting   pile                  tray
+//     is popped from  gives up a batch  rotates          fills up to a chunk   fills up to a batch
 //
-// In a short queue, the pile becomes the front before it's full. With no chunks the pile is empty,
-// and items are popped from the tray.
+// In a short queue, the pile becomes the oldest chunk before it's full. With no chunks the pile is
+// empty, and once the front is too, items are popped from the tray. An item that's pushed at the
+// front goes the other way, into the front, and from there into the oldest chunk.
 //
-// An item that's pushed at the front counts as the oldest, and goes in the front chunk, where a pop
-// looks anyway. Keeping those on a stack of their own made other programs a tenth slower.
-type Parts<T: Owned> {
-  chunks: Frozen<Chunks<T>>?,
-
-  // How many of the front chunk's items come after the next to be popped, or 0 with no chunks. A
-  // pop counts this down and leaves the chunk as it is, since other versions may share it.
-  behind_oldest: Position,
-  pile: Pile<T>,
-  tray: Tray<T>,
-}
+// No part keeps an item that has been popped, even for a moment. That item might hold an earlier
+// version, which would keep another, and so on without limit.
+type Parts<T: Owned> { front: Tray<T>, chunks: Frozen<Chunks<T>>?, pile: Pile<T>, tray: Tray<T> }
 
 // These share a Frozen so that copying a version raises one count for all of them.
-type Chunks<T: Owned> { front: Frozen<Chunk<T>>, waiting: LinkedQueue<Chunk<T>> }
+type Chunks<T: Owned> { oldest: Frozen<Chunk<T>>, waiting: LinkedQueue<Chunk<T>> }
 
 // The plain list that a version stands for, front first. The claims are written in terms of it.
 pub spec fn Queue.items(self) -> [T] {
@@ -60,7 +53,7 @@ pub spec fn Queue.items(self) -> [T] {
 // nothing but that chunk's batches. This only counts calls of the functions that it names, so
 // work.tests counts every step.
 internal spec fn does_bounded_work() -> Bool {
-  Chunk.of.calls.size + Chunk.filled.calls.size + Chunk.restart_at.calls.size <= 1
+  Chunk.of.calls.size + Chunk.of_batch.calls.size + Chunk.add_oldest.calls.size <= 1
     and hood_melville.does_bounded_work()
     and Pile.batches never called
     and Chunk.fold never called
@@ -72,7 +65,7 @@ pub fn Queue.new() -> Queue<T> {
   claim terminates
   claim never panics
 
-  Queue { parts: Parts { chunks: none, behind_oldest: 0, pile: Pile.new(), tray: :empty }, size: 0 }
+  Queue { parts: Parts { front: :empty, chunks: none, pile: Pile.new(), tray: :empty }, size: 0 }
 }
 
 // A queue of these items, whose first is the oldest.
@@ -137,7 +130,10 @@ pub fn Queue.push_front(take self, take item: T) -> Queue<T> {
 
   if @size >= most_items { out_of_memory() }
   @size += 1
-  @parts = @parts.with_oldest(Frozen.of(item))
+  if @parts.front.add_oldest(Frozen.of(item)) is some(batch) {
+    @parts = @parts.with_oldest_batch(batch)
+  }
+
   self
 }
 
@@ -156,10 +152,10 @@ pub inline fn Queue.pop(take self) -> (Frozen<T>, Queue<T>)? {
 
   item: Frozen<T> = try @parts.oldest()
   @size -= 1
-  if @parts.behind_oldest > 0 {
-    @parts.behind_oldest -= 1
-  } else {
+  if @parts.front is :empty {
     @parts = @parts.without_oldest()
+  } else {
+    @parts.front.remove_oldest()
   }
 
   (item, self)
@@ -180,22 +176,25 @@ pub fn Queue.fold<T: Owned, A, E>(self, take initial: A, combine: fn(take A, T) 
 
   claim terminates
 
-  var folded = initial
-  if @parts.chunks is some(chunks) {
-    // The items are four lists end to end, and each is folded from where the last left off.
-    spec front = chunks.front.items().last_items(@parts.behind_oldest + 1)
-    spec waiting = joined(chunks.waiting.items())
-    proof fold_of_joined(front, waiting, start, combine)  // This joins the older two.
-    proof fold_of_joined(front + waiting, @parts.pile.items() + @parts.tray.items(), start, combine)
+  // The items are five lists end to end, and each is folded from where the last left off.
+  spec front = @parts.front.items()
+  spec chunked = @parts.chunked_items()
+  spec piled = @parts.pile.items()
+  proof {
+    fold_of_joined(front, chunked, start, combine)
+    fold_of_joined(front + chunked, piled, start, combine)
+    fold_of_joined(front + chunked + piled, @parts.tray.items(), start, combine)
+  }
 
-    // This joins the newer two.
+  var folded = @parts.front.fold(initial, combine)
+  if @parts.chunks is some(chunks) {
     proof fold_of_joined(
-      @parts.pile.items(),
-      @parts.tray.items(),
-      list_fold(front + waiting, start, combine),
+      chunks.oldest.items(),
+      joined(chunks.waiting.items()),
+      :so_far(folded),
       combine,
     )
-    folded = chunks.front.fold(@parts.behind_oldest + 1, folded, combine)
+    folded = chunks.oldest.fold(folded, combine)
     folded = fold_chunks(chunks.waiting, folded, combine)
   }
 
@@ -289,7 +288,7 @@ inline fn fold_chunks<T: Owned, A, E>(
       fold_of_joined(joined(chunks[..at + 1]), joined(chunks[at + 1..]), start, combine)
     }
 
-    folded = chunk.fold(chunk.size(), folded, combine)
+    folded = chunk.fold(folded, combine)
   }
 
   folded
@@ -304,7 +303,8 @@ inline fn Parts.oldest(self) -> read Item<T>? {
     @items().size == 0
   }
 
-  if @chunks is some(chunks) { return chunks.front.item(@behind_oldest) }
+  if @front.oldest() is some(item) { return item }
+  if @chunks is some(chunks) { return chunks.oldest.oldest()[batch_size - 1] }
 
   @tray.oldest()
 }
@@ -313,62 +313,61 @@ inline fn Parts.oldest(self) -> read Item<T>? {
 
 fn Parts.with_pile_as_chunk(take self) -> Parts<T> {
   proved require @pile.batch_count > 0
-  proved require if @chunks is some(chunks) { @behind_oldest < chunks.front.count() }
   claim result.count() == (old self).count() and result.is_settled()
   claim identical(result.items(), (old self).items())
 
   chunk = Chunk.of(replace(edit @pile, Pile.new()))
   if @chunks.take() is some(chunks) {
-    Chunks { front, waiting } = chunks.into_owned()
-    @chunks = Frozen.of(Chunks { front, waiting: waiting.push(chunk) })
+    Chunks { oldest, waiting } = chunks.into_owned()
+    @chunks = Frozen.of(Chunks { oldest, waiting: waiting.push(chunk) })
   } else {
-    @behind_oldest = chunk.size() - 1
-    @chunks = Frozen.of(Chunks { front: Frozen.of(chunk), waiting: LinkedQueue.new() })
+    @chunks = Frozen.of(Chunks { oldest: Frozen.of(chunk), waiting: LinkedQueue.new() })
   }
 
   self
 }
 
-// The item takes the place just before the oldest in the front chunk. If there's no such place,
-// that chunk goes back to wait, and the item starts a new one.
-fn Parts.with_oldest(take self, item: Item<T>) -> Parts<T> {
-  proved require @is_settled()
-  claim result.count() == (old self).count() + 1 and result.is_settled()
-  claim identical(result.items(), [item.value] + (old self).items())
+// Puts a batch ahead of the chunks. If the oldest one has no room, it goes back to wait.
+fn Parts.with_oldest_batch(take self, take batch: Batch<T>) -> Parts<T> {
+  proved require @is_settled() and @front.count() == 0
+  claim result.count() == (old self).count() + batch_size and result.is_settled()
+  claim identical(result.items(), batch_items(old batch) + (old self).items())
 
   chunks = @chunks.take() else {
-    @chunks = Frozen.of(Chunks { front: Frozen.of(Chunk.filled(item)), waiting: LinkedQueue.new() })
+    @chunks =
+      Frozen.of(Chunks { oldest: Frozen.of(Chunk.of_batch(batch)), waiting: LinkedQueue.new() })
     return self
   }
 
-  var Chunks { front, waiting } = chunks.into_owned()
-  if @behind_oldest + 1 < front.size() {
-    @behind_oldest += 1
-    front.edit_value(chunk => chunk.restart_at(@behind_oldest, item))
+  var Chunks { oldest, waiting } = chunks.into_owned()
+  if oldest.batch_count() < most_batches {
+    oldest.edit_value(chunk => chunk.add_oldest(batch))
   } else {
-    @behind_oldest = 0
-    waiting = waiting.push_front(front)
-    front = Frozen.of(Chunk.filled(item))
+    waiting = waiting.push_front(oldest)
+    oldest = Frozen.of(Chunk.of_batch(batch))
   }
 
-  @chunks = Frozen.of(Chunks { front, waiting })
+  @chunks = Frozen.of(Chunks { oldest, waiting })
   self
 }
 
-// Removes an item that's in the tray, or is the last in the front chunk.
+// Removes an item when the front is empty. If it's in a batch, the others there become the front.
 fn Parts.without_oldest(take self) -> Parts<T> {
-  proved require @is_settled() and @behind_oldest == 0 and @count() > 0
+  proved require @is_settled() and @front.count() == 0 and @count() > 0
   claim result.count() == (old self).count() - 1 and result.is_settled()
   claim identical(result.items(), (old self).items()[1..])
 
-  chunks = @chunks.take() else {
+  var chunks = @chunks.take() else {
     @tray.remove_oldest()
     return self
   }
 
-  if chunks.into_owned().waiting.pop() is some((front, waiting)) {
-    @behind_oldest = front.size() - 1
-    @chunks = Frozen.of(Chunks { front, waiting })
+  @front = tray_after_oldest(chunks.oldest.oldest())
+  if chunks.oldest.batch_count() > 1 {
+    chunks.edit_value(edited => edited.oldest.edit_value(chunk => chunk.remove_oldest()))
+    @chunks = chunks
+  } else if chunks.into_owned().waiting.pop() is some((oldest, waiting)) {
+    @chunks = Frozen.of(Chunks { oldest, waiting })
   } else if @pile.batch_count > 0 {
     return @with_pile_as_chunk()
   }
@@ -377,11 +376,14 @@ fn Parts.without_oldest(take self) -> Parts<T> {
 }
 
 spec fn Parts.items(self) -> [T] {
-  claim if @is_settled() { result.size == @count() }
+  claim result.size == @count()
 
-  newer = @pile.items() + @tray.items()
-  chunks = @chunks else return newer
-  chunks.front.items().last_items(@behind_oldest + 1) + joined(chunks.waiting.items()) + newer
+  @front.items() + @chunked_items() + @pile.items() + @tray.items()
+}
+
+spec fn Parts.chunked_items(self) -> [T] {
+  chunks = @chunks else return []
+  chunks.oldest.items() + joined(chunks.waiting.items())
 }
 
 spec fn joined<T: Owned>(chunks: [Chunk<T>]) -> [T] {
@@ -398,9 +400,9 @@ proof fn counts_add_up<T: Owned>(chunks: [Chunk<T>]) {
 
 // How many items there are, worked out without looking at any.
 spec fn Parts.count(self) -> Int {
-  newer = @pile.batch_count * batch_size + @tray.count()
-  chunks = @chunks else return newer
-  @behind_oldest + 1 + total_count(chunks.waiting.items()) + newer
+  unchunked = @front.count() + @pile.batch_count * batch_size + @tray.count()
+  chunks = @chunks else return unchunked
+  unchunked + chunks.oldest.count() + total_count(chunks.waiting.items())
 }
 
 spec fn total_count<T: Owned>(chunks: [Chunk<T>]) -> Int {
@@ -411,6 +413,5 @@ spec fn total_count<T: Owned>(chunks: [Chunk<T>]) -> Int {
 
 // Whether the oldest item is where `oldest` looks for it, and the pile has room.
 spec fn Parts.is_settled(self) -> Bool {
-  chunks = @chunks else return @behind_oldest == 0 and @pile.batch_count == 0
-  @behind_oldest < chunks.front.count() and @pile.batch_count < most_batches
+  if @chunks is none { @pile.batch_count == 0 } else { @pile.batch_count < most_batches }
 }

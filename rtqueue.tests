@@ -38,8 +38,8 @@ fn Version.expect_agreement(self) {
 
   // An empty queue keeps no items alive.
   if @queue.is_empty() {
-    Parts { chunks, pile, tray, .. } = @queue.parts
-    expect chunks is none and pile.batches().is_empty() and tray is :empty
+    Parts { front, chunks, pile, tray } = @queue.parts
+    expect front is :empty and chunks is none and pile.batches().is_empty() and tray is :empty
   }
 }
 
@@ -89,7 +89,8 @@ test "so does every sequence of up to 9, on a queue that was made from a list" {
 
 const chunk_size = most_batches * batch_size
 
-// The first batch becomes the front, so a queue of this size has just added a chunk behind it.
+// The first batch becomes the oldest chunk, so a queue of this size has just added a chunk behind
+// it.
 fn size_with(waiting_chunks: Int) -> Int { batch_size + waiting_chunks * chunk_size }
 
 fn version_of(size: Int, popped: Int) -> Version {
@@ -287,14 +288,16 @@ test "a fold stops at its closure's first failure" {
 }
 
 test "it stops wherever that item is kept" {
-  // These are in the front, a waiting chunk, the pile and the tray.
-  limit = each(3, 100, size_with(1) + 3, size_with(1) + 9)
+  // These are in the front, the oldest chunk, a waiting one, the pile and the tray.
+  limit = each(0, 3, 100, size_with(1) + 4, size_with(1) + 10)
   var calls = 0
-  expect Queue.of(List.filled_by(size_with(1) + 12, i => i)).fold(0, (sum, item) => {
-    calls += 1
-    if item >= limit { fail TooLarge { item } }
-    sum + item
-  }) fails TooLarge { item: limit }
+  expect Queue.of(List.filled_by(size_with(1) + 12, i => i + 1))
+    .push_front(0)
+    .fold(0, (sum, item) => {
+      calls += 1
+      if item >= limit { fail TooLarge { item } }
+      sum + item
+    }) fails TooLarge { item: limit }
 
   expect calls == limit + 1
 }
@@ -418,7 +421,7 @@ test "an item that can't be copied, compared or printed can be pushed at the fro
   expect first.number == 3 and second.number == 2 and last.is_empty()
 }
 
-// The new item is put where the popped one was, which the first version still needs.
+// A pop and a push at the front may each edit a chunk that the first version still needs.
 test "a pop and a push at the front don't disturb the versions before them, anywhere in a chunk" {
   var version = version_of(size_with(1) + 12, popped: 0)
   while not version.model.is_empty() {

@@ -1,5 +1,5 @@
-// A tray holds a version's newest items in the version itself, so that most pushes allocate nothing
-// but their item, whether or not another version shares the queue.
+// A tray holds a version's newest or oldest items in the version itself, so that most pushes and
+// pops allocate nothing but their item, whether or not another version shares the queue.
 //
 // It's a variant because an array of optionals measured a tenth slower in a search, which copies
 // and drops a tray at every step.
@@ -111,6 +111,39 @@ internal inline fn Tray.add(edit self, take item: Item<T>) -> Batch<T>? {
   }
 
   none
+}
+
+// Adds an item ahead of the others. If the tray was full, this empties it and returns the batch.
+internal fn Tray.add_oldest(edit self, take item: Item<T>) -> Batch<T>? {
+  claim if result is some(batch) {
+    identical(batch_items(batch), [(old item).value] + (old self).items()) and @items().size == 0
+  } else {
+    identical(@items(), [(old item).value] + (old self).items())
+  }
+
+  claim @count() + (if result is none { 0 } else { batch_size }) == (old self).count() + 1
+
+  self = match replace(edit self, :empty) {
+    :empty => :one(item)
+    :one(a) => :two(item, a)
+    :two(a, b) => :three(item, a, b)
+    :three(a, b, c) => :four(item, a, b, c)
+    :four(a, b, c, d) => :five(item, a, b, c, d)
+    :five(a, b, c, d, e) => :six(item, a, b, c, d, e)
+    :six(a, b, c, d, e, f) => :seven(item, a, b, c, d, e, f)
+    :seven(a, b, c, d, e, f, g) => return [g, f, e, d, c, b, a, item]
+  }
+
+  none
+}
+
+// A tray of all of a batch's items but the oldest.
+internal fn tray_after_oldest<T: Owned>(batch: Batch<T>) -> Tray<T> {
+  claim identical(result.items(), batch_items(batch)[1..])
+  claim result.count() == batch_size - 1
+
+  [h, g, f, e, d, c, b, _] = batch
+  :seven(b, c, d, e, f, g, h)
 }
 
 internal fn Tray.oldest(self) -> read Item<T>? {

@@ -23,6 +23,15 @@ test "the item that doesn't fit makes a batch" {
   expect tray is :empty
 }
 
+test "so does one that's added ahead of the others" {
+  var tray: Tray<Int> = :empty
+  for item in reverse 1..batch_size { expect tray.add_oldest(Frozen.of(item)) is none }
+  full = tray
+  batch = try tray.add_oldest(Frozen.of(0))
+  expect batch.map(item => item.value) == [7, 6, 5, 4, 3, 2, 1, 0]
+  expect tray is :empty and tray_after_oldest(batch) == full
+}
+
 test "a tray and a batch are folded oldest first" {
   var tray = tray_of(7)
   expect tray.fold(9, (digits, item) => digits * 10 + item) == 90_123_456

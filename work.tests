@@ -29,7 +29,7 @@ test "an empty loop and a copy both count as work" {
 }
 
 // Checks each call as it's made, since a slow one could keep a long run from ever finishing. The
-// slowest takes 450 steps and 752 bytes, and this leaves room for Stet to count differently.
+// slowest takes 451 steps and 824 bytes, and this leaves room for Stet to count differently.
 fn add_cost(edit costs: Set<Work>, call: fn()) {
   work = work_of(call)
   expect work.steps <= 600 and work.bytes <= 1024
@@ -89,13 +89,13 @@ fn costs_with(size: Int) -> Costs {
   costs
 }
 
-// A queue of 16 chunks already takes every path through a call. The sizes are whole chunks, so that
+// A queue of 32 chunks already takes every path through a call. The sizes are whole chunks, so that
 // each queue ends with the same pile, which is as large as a pile can be.
-const small_size = 16 * 256
+const small_size = 32 * 256
 
-test "calls cost the same in a queue of 260,000 items as in one of 4,000" {
+test "calls cost the same in a queue of 260,000 items as in one of 8,000" {
   set_time_limit(120s)
-  expect costs_with(64 * small_size) == costs_with(small_size)
+  expect costs_with(32 * small_size) == costs_with(small_size)
 }
 
 // Fills a queue from the front and then from the back, and drains it.
@@ -107,9 +107,9 @@ fn front_costs_with(size: Int) -> Costs {
   costs
 }
 
-test "calls cost the same after 65,000 pushes at the front as after 4,000" {
+test "calls cost the same after 65,000 pushes at the front as after 8,000" {
   set_time_limit(120s)
-  expect front_costs_with(16 * small_size) == front_costs_with(small_size)
+  expect front_costs_with(8 * small_size) == front_costs_with(small_size)
 }
 
 data Run { rounds: u8, pushes: RunLength, pops: RunLength, front_pushes: RunLength }
@@ -177,9 +177,9 @@ fn scored_costs_with(size: Int) -> Costs {
   costs
 }
 
-test "a scored queue's calls cost the same with 65,000 items as with 4,000" {
+test "a scored queue's calls cost the same with 65,000 items as with 8,000" {
   set_time_limit(120s)
-  expect scored_costs_with(16 * small_size) == scored_costs_with(small_size)
+  expect scored_costs_with(8 * small_size) == scored_costs_with(small_size)
 }
 
 fn times(number: Int, factor: Int) -> Int { number * factor }
