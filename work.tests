@@ -208,3 +208,39 @@ test "it takes linear time on any other version" {
   expect work_of(() => { _ = register.enter(own) }).steps <= 1000 + 100 * size
   expect work_of(() => { _ = register.enter(other) }).steps <= 1000 + 100 * size
 }
+
+fn zero(_number: F64) -> Int { 0 }
+
+const nan = 0.0 / 0.0
+
+// A register of floats that all score 0, which is given versions of one kind.
+data FloatSearch { is_scored: Bool, seen: Register<F64> = Register.new(zero) }
+
+fn FloatSearch.enter(edit self, take items: List<F64>) -> (Int, Bool) {
+  if @is_scored { @seen.enter(ScoredQueue.of(items, zero)) } else { @seen.enter(Queue.of(items)) }
+}
+
+fn FloatSearch.id_of(self, take items: List<F64>) -> Int? {
+  if @is_scored { @seen.id_of(ScoredQueue.of(items, zero)) } else { @seen.id_of(Queue.of(items)) }
+}
+
+// Making a version of a few items, and comparing it a few times, takes fewer steps than this.
+const entry_steps = 2000
+
+test "a version that holds a NaN gets a new id 40,000 times, and no slower" {
+  var search = FloatSearch { is_scored: each(false, true) }
+  expect search.enter([1.0, 2.0]) == (0, true)
+
+  start = steps_so_far()
+  for id in 1..=40_000 {
+    expect search.enter([1.0, nan]) == (id, true)
+    expect steps_so_far() - start <= id * entry_steps
+  }
+
+  expect work_of(() => {
+    expect search.id_of([1.0, nan]) is none
+    expect search.enter([1.0, 2.0]) == (0, false)
+    expect search.enter([1.0, 3.0]) == (40_001, true)
+    expect search.id_of([1.0, 3.0]) == 40_001
+  }).steps <= 4 * entry_steps
+}
