@@ -244,3 +244,34 @@ test "a version that holds a NaN gets a new id 40,000 times, and no slower" {
     expect search.id_of([1.0, 3.0]) == 40_001
   }).steps <= 4 * entry_steps
 }
+
+// Versions of one size all have one fingerprint, and few numbers make them recur.
+data Entry { items: [Digit?; 2], is_short: Bool, times: u8 }
+type Digit = Int where 0 <= it <= 5
+
+test "what can't be found is new and quick, and hides nothing that can" (entries: List<Entry>) {
+  var search = FloatSearch { is_scored: each(false, true) }, model = List<List<F64>>()
+
+  // The limit is on the average, since a register's lists grow by doubling.
+  var spare_steps = 0
+  for entry in entries.first_items(20) {
+    numbers = entry.items.map(digit => if digit is some(known) { F64(known) } else { nan })
+    items = copy numbers.first_items(if entry.is_short { 1 } else { 2 })
+    if items.any(item => item.is_nan()) {
+      for _ in 0..=entry.times {
+        work = work_of(() => {
+          expect search.enter(items) == (model.size, true) and search.id_of(items) is none
+        })
+
+        spare_steps += 2 * entry_steps - work.steps
+        expect spare_steps >= 0
+        model.push(items)
+      }
+    } else {
+      known = model.find(items)
+      expect search.id_of(items) == known
+      expect search.enter(items) == (known else model.size, known is none)
+      model.push_unique(items)
+    }
+  }
+}
