@@ -28,11 +28,12 @@ None.
     version with the same items as the one that I started from.
 14. A program that never pushes at the front gets the same answers as it did before that was
     possible, fingerprints included.
+15. If I keep only so many items, counting those in my snapshots and registers, my program's memory
+    stays steady. No version holds an item that it has popped.
+16. Entering a version that isn't equal to itself, however often, doesn't make a register slower and
+    slower. A version whose fingerprint is new is entered in constant time on average.
 
 ## Other rules
-- A popped item may stay in memory for a while, because the rest of its chunk of up to 256 is still
-  queued, or a rotation or its leftovers refer to that chunk. Later pushes and pops release it, and
-  an empty queue holds no items.
 - A version that isn't equal to itself, such as one that holds a NaN, gets a new id each time it's
   entered, and looking it up gives none.
 - A register keeps the first version that got each id, and so its items, until it's dropped.

@@ -89,12 +89,13 @@ A ScoredQueue has all of a Queue's calls, with the same bounds on time. A push a
 | `fingerprint()` | A number that depends only on the items' scores, in their order, and is the same in every run | constant |
 | `to_plain()` | A Queue that shares its items, such as to compare with another Queue | constant |
 | `Register<T>.new(score)` | An empty register, for items that can be compared | constant |
-| `enter(version)` | The version's id, and whether it was new. New ones get 0, 1, 2 and so on | constant on average, plus a comparison with each earlier version that has its fingerprint. A plain version, or one with another scoring function, takes linear time more |
+| `enter(version)` | The version's id, and whether it was new. New ones get 0, 1, 2 and so on | constant on average, plus a comparison with each earlier version that has its fingerprint, and up to two with itself if there are any. A plain version, or one with another scoring function, takes linear time more |
 | `id_of(version)` | Its id, or none if no equal version has been entered | as for `enter` |
 | `id_count()` | How many ids have been given out | constant |
 
 - **A scoring function has to give equal items the same score,** including 0.0 and -0.0. Otherwise equal versions may get different ids. Any Int will do, and poor scores only cost time.
 - **It's a named function, which may store arguments,** as in `weight(_, table)`. A register knows its own by `==`, so each call compares those arguments too. Functions that are `==` have to score alike, so don't score by the order of a stored Set or Map, or the sign of a stored zero. Otherwise equal versions may get different ids, though unequal ones never share one. A function that stores a NaN is never recognized, which only costs time.
+- **A version that isn't equal to itself,** such as one that holds a NaN, gets a new id each time, and is never found. However many of those you enter, they add at most one earlier version to compare with for each fingerprint. The register keeps them, as it does every version that it gives an id.
 - **Fingerprints have 61 bits,** so different scores rarely share one by chance, though they can be chosen to. A register always compares the items too.
 
 ### Under `must not panic`
@@ -189,7 +190,7 @@ test/importer.sh does that in a separate program, for `push`, `push_front`, `pop
 - **That a program which never pushes at the front gets the same fingerprints as before.** fingerprint.tests has some fixed values.
 - **That a queue prints as its list would.**
 - **That different scores rarely share a fingerprint.** fingerprint.tests tries extreme scores, reorderings, runs of zeros and a pattern that defeats simpler hashes.
-- **The times of comparing, printing, scored queues and registers.** work.tests counts their steps, and test/large.stet runs them on millions of items. memory.tests keeps 16,369 versions of about 5,000 items in under 50 MB.
+- **The times of comparing, printing, scored queues and registers.** work.tests counts their steps, including for 40,000 entries of a version that holds a NaN, and test/large.stet runs them on millions of items. memory.tests keeps 16,369 versions of about 5,000 items in under 50 MB.
 - **That a change to one version leaves the others alone.** Stet's values guarantee it, and the proofs take that for granted. The tests compare versions with lists after their descendants have been made: every sequence of up to 13 pushes and pops, or 6 with pushes at the front, shorter ones where a chunk fills and the front runs out, and random trees that span many chunks.
 - **That a program is released whatever it queues.** With no claims, it proves none of the queue's (test/release.sh). With a claim that has nothing to do with a queue, it needs no proof that compares its items (test/counts.sh). slow/functions.sh releases such a program that queues functions. The gate only runs that on a copy with fewer claims, so run it yourself after changing one.
 - **A fold whose closure edits a variable or uses a port.** It runs the same code as any other fold.

@@ -9,6 +9,9 @@ pub type Register<T: Owned + Equal> {
 
   // A version's id is its position.
   versions: List<Queue<T>>,
+
+  // A version that isn't equal to itself can never be found, and would slow every later search. So
+  // it's left out, unless its fingerprint is new, when there's no time to compare it.
   ids_by_fingerprint: Map<Int, List<Size>>,
 }
 
@@ -29,11 +32,11 @@ pub ScoredQueue<T: Owned> is AnyQueue<T> {
   fn scored(self) -> read ScoredQueue<T>? { self }
 }
 
-// Whether each version is listed under its fingerprint, and no two are equal. `new` and `enter`
-// claim this. It can't be the type's claim, which mustn't compare items (see Queue).
+// Whether each version that equals itself is listed under its fingerprint, and no two are equal.
+// `new` and `enter` claim this. A type's claim mustn't compare items (see Queue).
 internal spec fn Register.is_in_step(self) -> Bool {
   every id in 0..@versions.size {
-    @ids_with(@true_fingerprint(@versions[id])).has(id)
+    (not @is_id_of(id, @versions[id]) or @ids_with(@true_fingerprint(@versions[id])).has(id))
       and every earlier in 0..id { not @is_id_of(earlier, @versions[id]) }
   }
 }
@@ -97,7 +100,8 @@ pub fn Register.enter(edit self, version: any AnyQueue<T>) -> (Int, Bool) {
 
   id = @versions.size
   @versions.push(version.plain())
-  @ids_by_fingerprint.get_or_insert(fingerprint, []).push(id)
+  edit ids = @ids_by_fingerprint.get_or_insert(fingerprint, [])
+  if ids.is_empty() or equals_itself(version.plain()) { ids.push(id) }
   (id, true)
 }
 
@@ -118,13 +122,20 @@ fn Register.find(self, queue: Queue<T>, fingerprint: Int) -> Int? {
     every id in @ids_with(fingerprint) { not @is_id_of(id, queue) }
   }
 
-  for id in try @ids_by_fingerprint.get(fingerprint) {
+  ids = try @ids_by_fingerprint.get(fingerprint)
+
+  // With one id, asking this would only double the work.
+  if ids.size > 1 and not equals_itself(queue) { return none }
+  for id in ids {
     // An index would need a claim on the type, which every program with claims has to prove again.
     if @versions.get(id) is some(known) and known == queue { return id }
   }
 
   none
 }
+
+// This is false of a version that holds a NaN, for example, and then no other equals it either.
+fn equals_itself<T: Owned + Equal>(queue: Queue<T>) -> Bool { queue == queue }
 
 // The fingerprint that the version would have with the register's scoring function.
 fn Register.fingerprint_of(self, version: any AnyQueue<T>) -> Int {
@@ -153,6 +164,11 @@ proof fn one_list_suffices<T: Owned + Equal>(register: Register<T>, queue: Queue
   require register.is_in_step() and register.scoring.scores_equal_items_alike()
   claim every id in 0..register.versions.size {
     if register.is_id_of(id, queue) { register.ids_with(register.true_fingerprint(queue)).has(id) }
+  }
+
+  // A version that equals another equals itself. Without this, the proof takes a long search.
+  prove every id in 0..register.versions.size {
+    if register.is_id_of(id, queue) { register.is_id_of(id, register.versions[id]) }
   }
 }
 
