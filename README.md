@@ -34,7 +34,7 @@ fn main() {
 | `a == b`, if the items can be compared | Whether the lists of their items would be equal | constant if their sizes differ, and otherwise linear |
 | `"{queue}"`, if the items can be printed | What the list of its items would print as ordinary text. `Log.line` and `Console.line` quote that as one text, where they'd quote a list's items one by one | linear |
 
-Items are shared between versions, so they needn't be copyable, except for `to_list`. That's why `pop` returns a `Frozen<T>`: read its fields directly, or the whole item as `.value`. If the item has a field named `value`, write `knob: Knob = popped` first. Stet can't share a value that borrows, has a cleanup or must be finished, so queue a `Text` and not a `Str`, and an id and not an open file.
+Items are shared between versions, so they needn't be copyable, except for `to_list` and to push one that you've popped (see "Pushing at the front"). That's why `pop` returns a `Frozen<T>`: read its fields directly, or the whole item as `.value`. If the item has a field named `value`, write `knob: Knob = popped` first. Stet can't share a value that borrows, has a cleanup or must be finished, so queue a `Text` and not a `Str`, and an id and not an open file.
 
 Stored functions can be queued too. To call one that you've popped, write `step: fn(Int) -> Int = popped` first. If your program has claims, its first release may take a few minutes, while Stet tries some of the queue's claims that it can't prove for functions, and doesn't need.
 
@@ -53,6 +53,23 @@ fn main() {
     lengths = if length.value > 2 { rest.push_front(length.value - 2) } else { rest }
     Console.print("{lengths}")  // [3, 3], [1, 3], [3], [1] and []
   }
+}
+```
+
+**A popped item that can't be copied can't be pushed again,** at either end, since a push takes the item itself and other versions may still hold it. To put such jobs back, queue each one as a `Frozen`, which can always be copied. That works with either kind of queue:
+
+```stet
+import local/rtqueue { Queue }
+
+unique type Job { name: Text }
+
+fn main() {
+  a = Frozen.of(Job { name: "a" })
+  jobs = Queue<Frozen<Job>>.new().push(a).push(Frozen.of(Job { name: "b" }))
+  (popped, rest) = jobs.pop() else return
+  job = popped.into_owned()  // This is the Frozen<Job> that was pushed.
+  Console.print(rest.push_front(job).peek()?.name else "none")  // a
+  Console.print(rest.push(job).peek()?.name else "none")  // b
 }
 ```
 

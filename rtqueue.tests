@@ -431,3 +431,14 @@ test "a pop and a push at the front don't disturb the versions before them, anyw
     version = rest
   }
 }
+
+// A pop gives a Frozen of the item, which here is a Frozen too, and so can be copied.
+test "a job that can't be copied can be put back at either end, if it's queued as a Frozen" {
+  jobs = Queue.of([Frozen.of(Ticket { number: 1 }), Frozen.of(Ticket { number: 2 })])
+  (popped, rest) = try jobs.pop()
+  job = popped.into_owned()
+  (queue, numbers) = each((rest.push_front(job), [1, 2]), (rest.push(job), [2, 1]))
+  (first, others) = try queue.pop()
+  (second, last) = try others.pop()
+  expect [first.number, second.number] == numbers and last.is_empty()
+}

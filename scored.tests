@@ -134,3 +134,17 @@ test "an item that can't be copied, compared or printed can be pushed at the fro
   expect first.number == 3 and second.number == 2 and last.is_empty()
   expect replaced.fingerprint() == queue_of([3, 2]).fingerprint()
 }
+
+fn job_score(job: Frozen<Ticket>) -> Int { job.number }
+
+test "a job that can't be copied can be put back at either end, if it's queued as a Frozen" {
+  jobs =
+    ScoredQueue.of([Frozen.of(Ticket { number: 1 }), Frozen.of(Ticket { number: 2 })], job_score)
+  (popped, rest) = try jobs.pop()
+  job = popped.into_owned()
+  (queue, numbers) = each((rest.push_front(job), [1, 2]), (rest.push(job), [2, 1]))
+  (first, others) = try queue.pop()
+  (second, last) = try others.pop()
+  expect [first.number, second.number] == numbers and last.is_empty()
+  expect queue.fingerprint() == queue_of(numbers).fingerprint()
+}
