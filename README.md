@@ -32,9 +32,11 @@ fn main() {
 | `fold(initial, combine)` | The result of `combine(so_far, item)` over the items, from the front. It stops if `combine` fails | linear |
 | `Queue.of(list)`, `to_list()` | A queue of a list's items, and a list of a queue's | linear |
 | `a == b`, if the items can be compared | Whether the lists of their items would be equal | constant if their sizes differ, and otherwise linear |
-| `"{queue}"`, if the items can be printed | What the list of its items would print as ordinary text. `Log.line` and `Console.line` quote that as one text, where they'd quote a list's items one by one | linear |
+| `"{queue}"`, if an item can be printed by itself | What the list of its items would print as ordinary text. `Log.line` and `Console.line` quote that as one text, where they'd quote a list's items one by one | linear |
 
 Items are shared between versions, so they needn't be copyable, except for `to_list` and to push one that you've popped (see "Pushing at the front"). That's why `pop` returns a `Frozen<T>`: read its fields directly, or the whole item as `.value`. If the item has a field named `value`, write `knob: Knob = popped` first. Stet can't share a value that borrows, has a cleanup or must be finished, so queue a `Text` and not a `Str`, and an id and not an open file.
+
+**To print a queue of optionals, write `"{queue.to_list()}"`,** which gives `[none, some(1)]`. Stet prints an optional, `()` or a list of bytes only as a part of something else, and gives a package no way to ask for such items. So neither kind of queue can be printed directly if it holds them, and nor can a record that holds that queue. If you need that, queue a variant such as `type Step = rest | note(Int)`.
 
 Stored functions can be queued too. To call one that you've popped, write `step: fn(Int) -> Int = popped` first. If your program has claims, its first release may take a few minutes, while Stet tries some of the queue's claims that it can't prove for functions, and doesn't need.
 

@@ -346,6 +346,9 @@ test "texts print as they do in a list" (texts: List<Text>) {
   expect "{Queue.of([Queue.of(texts)])}" == "{[texts]}"
 }
 
+// Stet can't print an optional by itself, so these queues can only be printed through their lists.
+expect "{Queue<Int?>.new().push(none).push(1).to_list()}" == "[none, some(1)]"
+
 type Pattern = note(Int) | group(Queue<Pattern>)
 
 fn nested(note: Int) -> Pattern {

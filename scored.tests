@@ -64,6 +64,10 @@ test "a fingerprint goes by the scores, but comparing and printing go by the ite
   expect "{doubled}" == "[1, 2]"
 }
 
+fn pitch_score(pitch: Int?) -> Int { pitch else -1 }
+
+expect "{ScoredQueue<Int?>.new(pitch_score).push(none).push(1).to_list()}" == "[none, some(1)]"
+
 unique type Ticket { number: Int }
 
 fn ticket_score(ticket: Ticket) -> Int { ticket.number }
