@@ -226,6 +226,9 @@ inline fn Queue.collected<T: Owned + Copy>(
 }
 
 // Equal versions may be at different stages of a rotation, so their parts can't be compared.
+//
+// Nothing that this calls may have a `proved require`, and that includes all of a fold. If items
+// hold queues of their own type, its proof and this function wait for each other (test/nested.sh).
 Queue<T: Owned + Equal> is Equal {
   fn equals(self, other: Self) -> Bool { @size == other.size and @in_order() == other.in_order() }
 }

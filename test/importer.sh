@@ -106,7 +106,9 @@ fn main() {
 }
 END
 
-stet prove
+# test/nested.sh explains the note.
+stet prove --fresh > prove.txt 2>&1 || { cat prove.txt; exit 1; }
+if grep 'left undone' prove.txt; then exit 1; fi
 test "$(stet run)" = "[group([note(60)])] false (0, true)
 2 2
 [group([note(60)])] 1

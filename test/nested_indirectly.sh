@@ -1,0 +1,34 @@
+#!/bin/sh
+# This is test/nested.sh for items that reach their own type through a list, or a scored queue.
+set -eu
+
+package=$PWD
+program=$(mktemp -d)
+trap 'rm -rf "$program"' EXIT
+stet new "$program/player" tool empty
+cd "$program/player"
+stet add "$package" local/rtqueue
+
+cat > src/main.stet <<'END'
+must not panic
+
+import local/rtqueue { Queue, ScoredQueue }
+
+type Bar = beat(Int) | repeats(Queue<List<Bar>>)
+type Phrase = note(Int) | group(ScoredQueue<Phrase>)
+
+fn score(phrase: Phrase) -> Int { if phrase is :note(pitch) { pitch } else { 0 } }
+
+fn main() {
+  (_, bars) = Queue<List<Bar>>.new().push([:beat(1)]).push_front([]).pop() else return
+  Console.print("{bars.fold(false, (_, _) => true)} {bars.to_list().size} {bars.peek() is none}")
+
+  (_, phrases) = ScoredQueue.of([Phrase.note(60)], score).push_front(:note(59)).pop() else return
+  Console.print("{phrases.fold(false, (_, _) => true)} {phrases.to_list().size}")
+}
+END
+
+stet release --fresh > release.txt 2>&1 || { cat release.txt; exit 1; }
+if grep 'left undone' release.txt; then exit 1; fi
+test "$(out/main)" = "true 1 false
+true 1"
