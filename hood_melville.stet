@@ -41,7 +41,7 @@ internal spec fn LinkedQueue.items(self) -> [T] { @ahead.items() + @parts.items(
 // A call changes only a few cells, and never walks a stack, whatever the size of the queue.
 internal spec fn does_bounded_work() -> Bool {
   Stack.push.calls.size <= 1
-    and Stack.pop.calls.size <= 3
+    and Stack.pop.calls.size <= 2
     and Stack.move_top_to.calls.size <= 4
     and Stack.lend_top_first never called
 }

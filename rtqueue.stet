@@ -53,7 +53,9 @@ pub spec fn Queue.items(self) -> [T] {
 // nothing but that chunk's batches. This only counts calls of the functions that it names, so
 // work.tests counts every step.
 internal spec fn does_bounded_work() -> Bool {
-  Chunk.of.calls.size + Chunk.of_batch.calls.size + Chunk.add_oldest.calls.size <= 1
+  chunks_made = Chunk.of.calls.size + Chunk.of_batch.calls.size
+  chunks_edited = Chunk.add_oldest.calls.size + Chunk.remove_oldest.calls.size
+  chunks_made + chunks_edited <= 1
     and hood_melville.does_bounded_work()
     and Pile.batches never called
     and Chunk.fold never called

@@ -98,7 +98,7 @@ fn version_of(size: Int, popped: Int) -> Version {
   Version { queue, model: List.filled_by(size - popped, i => 100 + popped + i) }
 }
 
-test "so does every sequence of up to 4, where a chunk is about to fill and the front to run out" {
+test "so does every sequence of up to 4, where a chunk is about to fill and another to run out" {
   chunks = each(1..=4)
   chunks_popped = each(0, chunks - 1)
   explore(version_of(size_with(chunks) - 2, size_with(chunks_popped) - 2), 4)
@@ -131,9 +131,13 @@ test "so does every sequence of up to 6 calls that may push at the front" {
   explore_both_ends(version_of(each(0..=10), popped: 0), 6)
 }
 
-test "so does every sequence of up to 3 of those, where the front chunk is full or runs out" {
+test "so does every sequence of up to 3 of those, where the oldest chunk is full or runs out" {
   chunks = each(2, 3)
-  explore_both_ends(version_of(size_with(chunks) - 1, size_with(1) + each(-2..=1)), 3)
+  var version = version_of(size_with(chunks) - 1, size_with(1) + each(-2..=1))
+
+  // With these, the front is about to fill, and give that chunk another batch.
+  for item in 0..each(0, batch_size - 2) { version = version.pushed_front(item) }
+  explore_both_ends(version, 3)
 }
 
 // A run of calls on an earlier version, which `versions_back` picks.

@@ -3,8 +3,8 @@
 import parallel
 import rtqueue { Queue, Register, ScoredQueue }
 
-// The first 8 items become the front, and each 256 after them a chunk. The next push to this many
-// adds chunk number 2^k - 1, which starts a rotation of all of them.
+// The first 8 items become a chunk, and so do each 256 after them. The next push to this many
+// adds waiting chunk number 2^k - 1, which starts a rotation of all of them.
 const rotation_due = 8 + 256 * ((1 << 13) - 1) - 1
 const reuses = 100_000
 
