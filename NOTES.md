@@ -12,8 +12,8 @@ None.
 4. A fold visits the elements in the order that popping would, even in mid-rotation, and takes
    linear time.
 5. No queue makes a call panic, whether it's empty or has millions of elements.
-6. Whether my program can be released doesn't depend on its having a claim that has nothing to do
-   with a queue, whatever it queues.
+6. Whether my program can be released doesn't depend on luck, or on its having a claim that has
+   nothing to do with a queue, whatever it queues, even items that hold queues of their own type.
 7. My own proofs never have to say that a queue is valid.
 8. Two versions are equal exactly when the lists of their items would be, however they were reached
    and scored. Different sizes are told apart in constant time, and the rest in linear time.

@@ -38,6 +38,8 @@ Items are shared between versions, so they needn't be copyable, except for `to_l
 
 **To print a queue of optionals, write `"{queue.to_list()}"`,** which gives `[none, some(1)]`. Stet prints an optional, `()` or a list of bytes only as a part of something else, and gives a package no way to ask for such items. So neither kind of queue can be printed directly if it holds them, and nor can a record that holds that queue. If you need that, queue a variant such as `type Step = rest | note(Int)`.
 
+**No version holds an item that it has popped.** So an item can hold a snapshot of its own queue, as in `type Event = note(Int) | checkpoint(Queue<Event>)`, and a program that keeps only so many items, counting those in its snapshots, runs in steady memory.
+
 Stored functions can be queued too. To call one that you've popped, write `step: fn(Int) -> Int = popped` first. If your program has claims, its first release may take a few minutes, while Stet tries some of the queue's claims that it can't prove for functions, and doesn't need.
 
 demo/main.stet is a small backtracking simulator. To try it, run `stet build demo/main.stet -o tmp/demo && tmp/demo`.
@@ -135,11 +137,11 @@ fn main() {
 A push past 2^56 items, which no machine has room for, would stop the program as out of memory, as a full List does. Your release lists that as the opt-out `prelude.out_of_memory`. If your package.stet says `nobody may use other opt-outs`, add `only deps/local.rtqueue may use prelude.out_of_memory`. test/no_panic.sh releases this example, with and without those lines.
 
 ## How it works
-It follows Hood and Melville, but rotates chunks of 256 items instead of single ones. A push puts its item in the version itself, until eight make a batch, and 32 batches make a chunk. A pop counts down through the front chunk. So in a long queue, only one call in 256 goes any further. rtqueue.stet has a diagram.
+It follows Hood and Melville, but rotates chunks of 256 items instead of single ones. A push puts its item in the version itself, until eight make a batch, and 32 batches make a chunk. At the other end, the oldest chunk gives the version a batch at a time to pop from. So in a long queue, only one call in 256 goes any further. rtqueue.stet has a diagram.
 
-The chunks in between are popped from one linked stack and pushed on another. When the back grows longer than the front, a rotation starts to build the next front, and each chunk that's pushed or popped advances it by two steps. The unfinished rotation is plain data in the version, and rotation.stet describes it.
+The chunks in between are kept on three linked stacks: a front that's popped from, a middle, and a back that's pushed on. When the back grows longer than the other two, a rotation starts to build the next middle, and each chunk that's pushed or popped advances it by two steps. The unfinished rotation is plain data in the version, and rotation.stet describes it. It never copies the front, so it never holds what's popped. If the front runs out, the middle takes its place, and the rotation drops its copy of that.
 
-A push at the front writes its item into the front chunk, after copying that chunk's list of batches if another version shares it. If the chunk has no room, it goes back to wait on a third stack, and the item starts a new one. So a pop and a peek have nowhere else to look.
+A push at the front also puts its item in the version itself, until eight make a batch for the oldest chunk. If that chunk has no room, it goes back to wait on a fourth stack, and the batch starts a new one.
 
 A ScoredQueue is a Queue with a rolling polynomial hash beside it, which fingerprint.stet describes. Comparing and printing make a temporary list of borrows, at 8 bytes for each item.
 
@@ -148,23 +150,23 @@ These are from one machine. bench/callers/main.stet runs three callers' work:
 
 | | Time | Peak memory |
 |-|-:|-:|
-| A sequencer with 10,000 notes: 20 million rounds of a push, a pop and a peek, with snapshots and folds | 0.31 s | 1.3 MB |
-| A simulator with 5,000 events, which searches three ways to depth 15 | 0.56 s | 0.5 MB |
-| A backlog of 5 million integers, which are pushed, folded and popped | 0.10 s | 136 MB |
+| A sequencer with 10,000 notes: 20 million rounds of a push, a pop and a peek, with snapshots and folds | 0.76 s | 1.2 MB |
+| A simulator with 5,000 events, which searches three ways to depth 15 | 1.2 s | 0.5 MB |
+| A backlog of 5 million integers, which are pushed, folded and popped | 0.21 s | 136 MB |
 
 bench/main.stet times single calls:
 
 | | 1 item | 14 items | 775 items | 1,048,327 items |
 |-|-:|-:|-:|-:|
-| A push or pop, in a steady stream | 6 ns | 6 ns | 5 ns | 7 ns |
-| The same, reusing one version | 12 ns | 13 ns | 220 ns | 250 ns |
-| A pop or a push at the front, in turn | 34 ns | 22 ns | 22 ns | 23 ns |
-| A push at the front, reusing one version | 70 ns | 95 ns | 105 ns | 110 ns |
-| A fold, for each item | 6 ns | 1 ns | 0.5 ns | 1.5 ns |
+| A push or pop, in a steady stream | 17 ns | 15 ns | 11 ns | 13 ns |
+| The same, reusing one version | 34 ns | 63 ns | 320 ns | 340 ns |
+| A pop or a push at the front, in turn | 16 ns | 61 ns | 79 ns | 78 ns |
+| A push at the front, reusing one version | 31 ns | 44 ns | 47 ns | 51 ns |
+| A fold, for each item | 15 ns | 2 ns | 0.6 ns | 2 ns |
 
-The two larger versions are reused at their worst, where every push at the back makes a chunk and starts a rotation. A push at the front is at its worst, about 420 ns, when it copies a list of 32 batches. A long queue takes 11 bytes for each item, or about 22 for one that was pushed at the front, besides the item's own allocation, which is 16 bytes for an integer.
+The two larger versions are reused at their worst, where every push at the back makes a chunk and starts a rotation. The third row is at its worst too, where each call moves a batch out of a chunk or back in. One pop or push at the front in eight does that, and if another version shares the chunk, it first copies a list of up to 32 batches. A long queue takes about 12 bytes for each item, besides the item's own allocation, which is 16 bytes for an integer.
 
-**Freeing memory isn't covered by the constant bound.** A queue frees its popped items a few chunks at a time, so in a steady stream through a million items, the slowest call took about 0.1 ms. But dropping a large version frees, there and then, all that no other version holds. Every push allocates, and so do some pops, so they don't suit a callback that mustn't.
+**Freeing memory isn't covered by the constant bound.** A popped item is freed as soon as you and your other versions have let go of it, and in a steady stream through a million items, the slowest call took about 0.1 ms. But dropping a large version frees, there and then, all that no other version holds. And when a queue that has been growing is popped, one call may drop a rotation's copy, which is up to one small cell for every 512 items. Every push allocates, and so do some pops, so they don't suit a callback that mustn't.
 
 ## What's proved
 The proofs cover both kinds of queue, but only a few item types and scoring functions, which the next section lists.
@@ -173,8 +175,8 @@ The proofs cover both kinds of queue, but only a few item types and scoring func
 - **A pop undoes a push at the front.** It gives that item, and a version with the items that there were before.
 - **A fold takes the items in the order that popping would,** even in mid-rotation. It returns what folding that list would, or fails with the closure's first failure. This covers closures that edit nothing they've captured and use no ports.
 - **Every call ends, and none panics,** unless your fold's closure or scoring function panics or never ends. For printing, that's only tested. The proofs assume that memory doesn't run out, and a push past 2^56 items counts as that.
-- **A push at either end, a pop or a peek changes only a few cells.** On any version, it makes or edits at most one chunk, of at most 32 batches. It adds at most one cell to the linked stacks, moves at most four between them, removes at most three, and never calls the functions that walk a stack or fold a chunk. This counts calls of those functions, so it wouldn't notice a new loop. The limit on all of a call's work is only tested.
-- **An empty queue holds no items,** and what one rotation leaves behind is released before the next one starts.
+- **A push at either end, a pop or a peek changes only a few cells.** On any version, it makes or edits at most one chunk, of at most 32 batches. It adds at most one cell to the linked stacks, moves at most four between them, pops at most two, and never calls the functions that walk a stack or fold a chunk. This counts calls of those functions, so it wouldn't notice a new loop, and it leaves out freeing a rotation's copy. The limit on all of a call's work is only tested.
+- **An empty queue holds no items,** and what one rotation leaves behind is released before the next one starts. That other queues hold no popped items is only tested.
 - **Two versions are equal exactly when they have the same size, and equal items at each position.**
 - **A fingerprint depends only on the scores now queued, in their order,** after any pops, and pushes at either end.
 - **A register never gives unequal versions the same id, and an id never changes.** New ids count up from 0.
@@ -203,13 +205,15 @@ fn with_note(notes: Queue<Note>, take note: Note) -> Queue<Note> {
 test/importer.sh does that in a separate program, for `push`, `push_front`, `pop`, `to_list` and `fold`, and for a ScoredQueue's items and a register's count. You can't do it for fingerprints, or for which versions share an id, because those claims use terms that only this package can name.
 
 ## What's only tested
-- **That a push, pop or peek does a bounded amount of work.** work.tests counts the steps, including every loop's passes, and the bytes allocated by each call on every version as a queue fills, turns over and drains. The costs that each call can have must be exactly the same with 260,000 items as with 4,000, and after 65,000 pushes at the front as after 4,000. Every call has to stay under a fixed limit, in random mixes too. Freeing isn't counted, and work that only began in a longer queue wouldn't be noticed.
-- **That popped items are freed steadily.** As queues of up to 20,000 items turn over and drain, or get as many again at the front, memory.tests checks that no push and pop free more than four chunks, and that a queue holds at most twice what its items need, plus two chunks.
+- **That a push, pop or peek does a bounded amount of work.** work.tests counts the steps, including every loop's passes, and the bytes allocated by each call on every version as a queue fills, turns over and drains. The costs that each call can have must be exactly the same with 260,000 items as with 8,000, and after 65,000 pushes at the front as after 8,000. Every call has to stay under a fixed limit, in random mixes too. Freeing isn't counted, and work that only began in a longer queue wouldn't be noticed.
+- **That no version holds an item that it has popped.** memory.tests checks that dropping each popped item frees it, in random mixes of calls and at every stage of a rotation. test/snapshots.sh runs loops whose items hold snapshots for ten million rounds, with both kinds of queue, in under 50 MB.
+- **That memory is freed steadily.** As queues of up to 20,000 items turn over and drain, or get as many again at the front, memory.tests checks that no push and pop free more than four chunks, and that a queue holds at most twice what its items need, plus two chunks.
 - **That `fold`, `of` and `to_list` take linear time.** work.tests limits their steps for each item. test/large.stet also reuses, folds and frees queues of millions of items, on several cores.
 - **That a program which never pushes at the front gets the same fingerprints as before.** fingerprint.tests has some fixed values.
 - **That a queue prints as its list would.**
+- **That a job which is queued as a `Frozen` can be put back.**
 - **That different scores rarely share a fingerprint.** fingerprint.tests tries extreme scores, reorderings, runs of zeros and a pattern that defeats simpler hashes.
 - **The times of comparing, printing, scored queues and registers.** work.tests counts their steps, including for 40,000 entries of a version that holds a NaN, and test/large.stet runs them on millions of items. memory.tests keeps 16,369 versions of about 5,000 items in under 50 MB.
 - **That a change to one version leaves the others alone.** Stet's values guarantee it, and the proofs take that for granted. The tests compare versions with lists after their descendants have been made: every sequence of up to 13 pushes and pops, or 6 with pushes at the front, shorter ones where a chunk fills and the front runs out, and random trees that span many chunks.
-- **That a program is released whatever it queues.** With no claims, it proves none of the queue's (test/release.sh). With a claim that has nothing to do with a queue, it needs no proof that compares its items (test/counts.sh). slow/functions.sh releases such a program that queues functions. The gate only runs that on a copy with fewer claims, so run it yourself after changing one.
+- **That a program is released whatever it queues.** With no claims, it proves none of the queue's (test/release.sh). With a claim that has nothing to do with a queue, it needs no proof that compares its items (test/counts.sh). slow/functions.sh releases such a program that queues functions. The gate only runs that on a copy with fewer claims, so run it yourself after changing one. Items may also hold queues of their own type: test/nested.sh makes five fresh releases of such a program under `must not panic`, and test/nested_indirectly.sh tries other shapes. Both fail if Stet leaves any work undone, even when the release passes.
 - **A fold whose closure edits a variable or uses a port.** It runs the same code as any other fold.
