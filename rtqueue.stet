@@ -184,7 +184,7 @@ pub fn Queue.fold<T: Owned, A, E>(self, take initial: A, combine: fn(take A, T) 
   spec piled = @parts.pile.items()
   proof {
     fold_of_joined(front, chunked, start, combine)
-    fold_of_joined(front + chunked, piled, start, combine)
+    fold_of_joined(front + chunked, piled, start, combine)  // This adds the pile.
     fold_of_joined(front + chunked + piled, @parts.tray.items(), start, combine)
   }
 
