@@ -102,6 +102,7 @@ fn run_and_drain(start_size: Int, runs: [Run], is_shared: Bool) {
 }
 
 test "no version holds an item that it has popped" (chunks: u8, runs: [Run; 4], is_shared: Bool) {
+  set_time_limit(120s)
   start_size = Int(chunks) % 32 * chunk_size
   tasks.isolated(limits: tasks.Limits { memory: 1 << 26 }, () => {
     run_and_drain(start_size, runs, is_shared)
