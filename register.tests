@@ -84,3 +84,14 @@ test "a register takes items that can't be copied" {
   expect register.enter(Queue.of([booking_for(1)])) == (0, true)
   expect register.enter(ScoredQueue.of([booking_for(1)], booking_score)) == (0, false)
 }
+
+test "a register and its copy give out ids apart from each other" {
+  var original = Register<Int>.new(times(_, 1))
+  expect original.enter(scored_by(1, [1])) == (0, true)
+
+  var copied = copy original
+  expect copied.enter(scored_by(1, [2])) == (1, true)
+  expect original.id_count() == 1 and original.id_of(scored_by(1, [2])) is none
+  expect original.enter(scored_by(1, [3])) == (1, true)
+  expect copied.id_of(scored_by(1, [3])) is none and copied.id_of(scored_by(1, [1])) == 0
+}

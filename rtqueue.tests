@@ -449,3 +449,34 @@ test "a job that can't be copied can be put back at either end, if it's queued a
   (second, last) = try others.pop()
   expect [first.number, second.number] == numbers and last.is_empty()
 }
+
+test "a fold that fails among items pushed at the front leaves the queue as it was" {
+  var queue = Queue<Int>.new(), calls = 0
+  for item in 1..=1000 { queue = queue.push_front(item) }
+  expect queue.fold(0, (sum, item) => {
+    calls += 1
+    if item == 400 { fail TooLarge { item } }
+    sum + item
+  }) fails TooLarge { item: 400 }
+
+  expect calls == 601
+  expect queue.size == 1000 and queue.fold(0, (sum, item) => sum + item) == 500_500
+}
+
+test "a fold's closure may fold the same version" {
+  queue = Queue.of([1, 2, 3])
+  expect queue.fold(0, (sum, outer) => queue.fold(sum, (so_far, inner) => so_far + outer * inner))
+    == 36
+}
+
+test "a version that's kept halfway through 100,000 rounds still has its items at the end" {
+  var queue = Queue<Int>.new(), kept = Queue<Int>.new()
+  for round in 1..=100_000 {
+    for item in 3 * (round - 1)..3 * round { queue = queue.push(item) }
+    queue = after_pops(queue, 1)
+    if round == 50_000 { kept = queue }
+  }
+
+  expect queue.to_list() == List.filled_by(200_000, i => 100_000 + i)
+  expect kept.to_list() == List.filled_by(100_000, i => 50_000 + i)
+}

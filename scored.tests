@@ -1,3 +1,5 @@
+import ./rtqueue { Register }
+
 fn own_score(number: Int) -> Int { number }
 fn times(number: Int, factor: Int) -> Int { number *% factor }
 
@@ -44,6 +46,26 @@ test "a long queue equals one that's made from its items, and has its fingerprin
   listed = queue_of(List.filled_by(7000, i => 3000 + i))
   expect popped.push(1) != listed.push(2)
   expect popped == listed and popped.fingerprint() == listed.fingerprint()
+}
+
+test "a queue that was filled from both ends has its list's fingerprint and id" {
+  var pushed = ScoredQueue<Int>.new(own_score)
+  for item in reverse 0..600 { pushed = pushed.push_front(item) }
+  for item in 600..1200 { pushed = pushed.push(item) }
+  popped = after_pops(pushed, 300)
+  items = List.filled_by(900, i => 300 + i)
+  expect popped == queue_of(items)
+  expect each(popped, queue_of(items)).fingerprint() == 1_908_956_081_213_828_043
+
+  var register = Register<Int>.new(own_score)
+  expect register.enter(popped) == (0, true)
+  expect register.enter(Queue.of(items)) == (0, false)
+}
+
+test "a push on the plain version leaves the scored queue alone" {
+  scored = queue_of([1, 2])
+  expect "{scored.to_plain().push(3)}" == "[1, 2, 3]"
+  expect "{scored}" == "[1, 2]"
 }
 
 test "order and zeros change a fingerprint" {
