@@ -1,5 +1,5 @@
 // Batches of items collect in a pile, which copies share as they do a linked stack. A pile then
-// becomes a chunk, which gives them up oldest first. No item is moved or copied on the way.
+// becomes a chunk, which gives them up from the front. No item is moved or copied on the way.
 import ./folding { Outcome, fold_of_joined, list_fold }
 import ./tray { Batch, batch_items, batch_size, fold_batch }
 
@@ -7,39 +7,39 @@ import ./tray { Batch, batch_items, batch_size, fold_batch }
 // double that of the slowest call.
 internal const most_batches = 32
 
-// The batch has a Frozen of its own, so that a chunk can hold it without holding the older ones.
-type Link<T: Owned> { batch: Frozen<Batch<T>>, older: Frozen<Link<T>>? }
+// The batch has a Frozen of its own, so that a chunk can hold it without holding the earlier ones.
+type Link<T: Owned> { batch: Frozen<Batch<T>>, earlier: Frozen<Link<T>>? }
 
-internal type Pile<T: Owned> { newest: Frozen<Link<T>>?, internal readonly batch_count: Size }
-  claim @batch_count == link_count(@newest)
+internal type Pile<T: Owned> { last: Frozen<Link<T>>?, internal readonly batch_count: Size }
+  claim @batch_count == link_count(@last)
   claim @batch_count <= most_batches
 
-// Its batches are newest first.
+// Its batches run from back to front.
 internal type Chunk<T: Owned> { batches: List<Frozen<Batch<T>>> }
   claim 1 <= @batches.size <= most_batches
 
 internal spec fn Chunk.count(self) -> Int { @batches.size * batch_size }
 
-spec fn link_count<T: Owned>(newest: Frozen<Link<T>>?) -> Int {
+spec fn link_count<T: Owned>(last: Frozen<Link<T>>?) -> Int {
   claim result >= 0
 
-  if newest is some(link) { link_count(link.older) + 1 } else { 0 }
+  if last is some(link) { link_count(link.earlier) + 1 } else { 0 }
 }
 
-// These are the lists that a pile and a chunk stand for, oldest first.
+// These are the lists that a pile and a chunk stand for, from the front.
 
-internal spec fn Pile.items(self) -> [T] { linked_items(@newest) }
+internal spec fn Pile.items(self) -> [T] { linked_items(@last) }
 
 internal spec fn Chunk.items(self) -> [T] { batched_items(@batches) }
 
-spec fn linked_items<T: Owned>(newest: Frozen<Link<T>>?) -> [T] {
-  claim result.size == link_count(newest) * batch_size
+spec fn linked_items<T: Owned>(last: Frozen<Link<T>>?) -> [T] {
+  claim result.size == link_count(last) * batch_size
 
-  link = newest else return []
-  linked_items(link.older) + batch_items(link.batch)
+  link = last else return []
+  linked_items(link.earlier) + batch_items(link.batch)
 }
 
-// The items of some batches that are listed newest first.
+// The items of some batches that are listed from back to front.
 spec fn batched_items<T: Owned>(batches: [Frozen<Batch<T>>]) -> [T] {
   claim result.size == batches.size * batch_size
 
@@ -56,18 +56,18 @@ proof fn batches_split<T: Owned>(batches: [Frozen<Batch<T>>], at: Int) {
   )
 }
 
-internal fn Pile.new() -> Pile<T> { Pile { newest: none, batch_count: 0 } }
+internal fn Pile.new() -> Pile<T> { Pile { last: none, batch_count: 0 } }
 
-internal inline fn Pile.add(edit self, take batch: Batch<T>) {
+internal inline fn Pile.add_last(edit self, take batch: Batch<T>) {
   proved require @batch_count < most_batches
   claim identical(@items(), (old self).items() + batch_items(old batch))
   claim @batch_count == old @batch_count + 1
 
-  @newest = Frozen.of(Link { batch: Frozen.of(batch), older: @newest.take() })
+  @last = Frozen.of(Link { batch: Frozen.of(batch), earlier: @last.take() })
   @batch_count += 1
 }
 
-// A borrow of each batch, newest first.
+// A borrow of each batch, from the back.
 internal fn Pile.batches(self) -> List<read Frozen<Batch<T>>> {
   claim identical(batched_items(result), @items())
   claim terminates
@@ -75,18 +75,18 @@ internal fn Pile.batches(self) -> List<read Frozen<Batch<T>>> {
   var batches = List<read Frozen<Batch<T>>>()
   batches.reserve_exact(@batch_count)
 
-  var rest: read Frozen<Link<T>> = @newest else return batches
+  var rest: read Frozen<Link<T>> = @last else return batches
   loop {
     invariant identical(linked_items(some(rest)) + batched_items(batches), @items())
     decreases linked_items(some(rest)).size
 
     batches.push(rest.batch)
     proof batches_split(batches, batches.size - 1)
-    rest = rest.older else return batches
+    rest = rest.earlier else return batches
   }
 }
 
-// Folds a pile's items, oldest first.
+// Folds a pile's items, from the front.
 internal inline fn Pile.fold<T: Owned, A, E>(
   self,
   take initial: A,
@@ -126,7 +126,7 @@ internal fn Chunk.of(pile: Pile<T>) -> Chunk<T> {
   var batches = List<Frozen<Batch<T>>>()
   batches.reserve_exact(pile.batch_count)
 
-  var rest: read Frozen<Link<T>> = pile.newest else return Chunk { batches }
+  var rest: read Frozen<Link<T>> = pile.last else return Chunk { batches }
   loop {
     // What's left and what's been listed make up the whole pile.
     invariant link_count(some(rest)) + batches.size == pile.batch_count
@@ -135,7 +135,7 @@ internal fn Chunk.of(pile: Pile<T>) -> Chunk<T> {
 
     batches.push(rest.batch)
     proof batches_split(batches, batches.size - 1)
-    rest = rest.older else return Chunk { batches }
+    rest = rest.earlier else return Chunk { batches }
   }
 }
 
@@ -152,14 +152,14 @@ internal fn Chunk.batch_count(self) -> Size {
   @batches.size
 }
 
-internal inline fn Chunk.oldest(self) -> read Batch<T> {
+internal inline fn Chunk.first_batch(self) -> read Batch<T> {
   claim identical(batch_items(result), @items()[..batch_size])
 
   proof batches_split(@batches, @batches.size - 1)
   @batches[@batches.size - 1].value
 }
 
-internal fn Chunk.remove_oldest(edit self) {
+internal fn Chunk.remove_first_batch(edit self) {
   proved require @count() > batch_size
   claim @count() == (old self).count() - batch_size
   claim identical(@items(), (old self).items()[batch_size..])
@@ -168,7 +168,7 @@ internal fn Chunk.remove_oldest(edit self) {
   _ = @batches.pop()
 }
 
-internal fn Chunk.add_oldest(edit self, take batch: Batch<T>) {
+internal fn Chunk.add_first_batch(edit self, take batch: Batch<T>) {
   proved require @count() < most_batches * batch_size
   claim @count() == (old self).count() + batch_size
   claim identical(@items(), batch_items(old batch) + (old self).items())
@@ -177,7 +177,7 @@ internal fn Chunk.add_oldest(edit self, take batch: Batch<T>) {
   proof batches_split(@batches, @batches.size - 1)
 }
 
-// Folds a chunk's items, oldest first.
+// Folds a chunk's items, from the front.
 internal fn Chunk.fold<T: Owned, A, E>(
   self,
   take initial: A,

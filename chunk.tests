@@ -6,13 +6,13 @@ fn pile_of(batch_count: Int) -> Pile<Int> {
 
   var pile = Pile<Int>.new(), tray: Tray<Int> = :empty
   for item in 0..batch_count * batch_size {
-    if tray.add(Frozen.of(item)) is some(batch) { pile.add(batch) }
+    if tray.add_last(Frozen.of(item)) is some(batch) { pile.add_last(batch) }
   }
 
   pile
 }
 
-test "a pile lends its batches newest first" {
+test "a pile lends its batches from the back" {
   expect pile_of(0).batches().is_empty()
   expect pile_of(3).batches().map(batch => batch[0].value) == [23, 15, 7]
 }
@@ -23,15 +23,15 @@ test "a chunk has its pile's items, and gives them up a batch at a time" {
   batch_count = each(1, 2, most_batches)
   var chunk = Chunk.of(pile_of(batch_count))
   for removed in 0..batch_count {
-    if removed > 0 { chunk.remove_oldest() }
+    if removed > 0 { chunk.remove_first_batch() }
     first = removed * batch_size
     expect chunk.batch_count() == batch_count - removed
-    expect chunk.oldest().map(item => item.value - first) == [7, 6, 5, 4, 3, 2, 1, 0]
+    expect chunk.first_batch().map(item => item.value - first) == [7, 6, 5, 4, 3, 2, 1, 0]
     expect listed(chunk) == List.filled_by(batch_count * batch_size - first, i => first + i)
   }
 }
 
-test "a pile is folded oldest first" {
+test "a pile is folded from the front" {
   batch_count = each(0, 1, 3)
   visited = pile_of(batch_count).fold(List<Int>(), (list, item) => list + [item])
   expect visited == List.filled_by(batch_count * batch_size, i => i)
@@ -40,9 +40,9 @@ test "a pile is folded oldest first" {
 test "a chunk takes a batch ahead of its others, and leaves its copies alone" {
   original = Chunk.of(pile_of(3))
   var chunk = copy original
-  chunk.remove_oldest()
-  chunk.add_oldest([Frozen.of(-1); batch_size])
+  chunk.remove_first_batch()
+  chunk.add_first_batch([Frozen.of(-1); batch_size])
   expect listed(chunk) == List.filled_by(24, i => if i < batch_size { -1 } else { i })
   expect listed(original) == List.filled_by(24, i => i)
-  expect listed(Chunk.of_batch(original.oldest())) == List.filled_by(batch_size, i => i)
+  expect listed(Chunk.of_batch(original.first_batch())) == List.filled_by(batch_size, i => i)
 }

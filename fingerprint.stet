@@ -1,5 +1,5 @@
 // A rolling hash of a sequence of scores, which can gain one at either end or lose one from the
-// front in constant time. For the scores a, b and c, oldest first, its value is
+// front in constant time. For the scores a, b and c, in that order, its value is
 //
 //     digit(a) + digit(b) * base + digit(c) * base^2 + base^3    (mod modulus)
 //
@@ -26,7 +26,7 @@ internal fn Fingerprint.new() -> Fingerprint {
   Fingerprint { value: 1, last_term: 1 }
 }
 
-internal fn Fingerprint.with_newest(self, score: Int) -> Fingerprint {
+internal fn Fingerprint.with_last(self, score: Int) -> Fingerprint {
   claim result.value == (@value + @last_term * (digit(score) + base - 1)) % modulus
   claim result.last_term == @last_term * base % modulus
 
@@ -37,7 +37,7 @@ internal fn Fingerprint.with_newest(self, score: Int) -> Fingerprint {
   }
 }
 
-internal fn Fingerprint.with_oldest(self, score: Int) -> Fingerprint {
+internal fn Fingerprint.with_first(self, score: Int) -> Fingerprint {
   claim result.value == (@value * base + digit(score)) % modulus
   claim result.last_term == @last_term * base % modulus
 
@@ -47,8 +47,8 @@ internal fn Fingerprint.with_oldest(self, score: Int) -> Fingerprint {
   }
 }
 
-// The score has to be the oldest one.
-internal fn Fingerprint.without_oldest(self, score: Int) -> Fingerprint {
+// The score has to be the one at the front.
+internal fn Fingerprint.without_first(self, score: Int) -> Fingerprint {
   claim result.value == (@value + modulus - digit(score)) * base_inverse % modulus
   claim result.last_term == @last_term * base_inverse % modulus
 
@@ -71,7 +71,7 @@ fn reduced(number: i128) -> Residue {
   Int(number % modulus)
 }
 
-// Whether this is the fingerprint of these scores, oldest first.
+// Whether this is the fingerprint of these scores, from the front.
 internal spec fn Fingerprint.is_of(self, scores: [Int]) -> Bool {
   @value == value_of(scores) and @last_term == base_power(scores.size)
 }
@@ -79,8 +79,8 @@ internal spec fn Fingerprint.is_of(self, scores: [Int]) -> Bool {
 internal spec fn value_of(scores: [Int]) -> Int {
   claim 0 <= result < modulus
 
-  oldest = scores.first() else return 1
-  (value_of(scores[1..]) * base + digit(oldest)) % modulus
+  first = scores.first() else return 1
+  (value_of(scores[1..]) * base + digit(first)) % modulus
 }
 
 spec fn base_power(exponent: Int) -> Int {
@@ -93,35 +93,35 @@ spec fn base_power(exponent: Int) -> Int {
 
 internal proof fn follows_push(before: Fingerprint, scores: [Int], score: Int) {
   require before.is_of(scores)
-  claim before.with_newest(score).is_of(scores + [score])
+  claim before.with_last(score).is_of(scores + [score])
 
-  value_with_newest(scores, score)
+  value_with_last(scores, score)
 }
 
 internal proof fn follows_push_front(before: Fingerprint, scores: [Int], score: Int) {
   require before.is_of(scores)
-  claim before.with_oldest(score).is_of([score] + scores)
+  claim before.with_first(score).is_of([score] + scores)
 }
 
 internal proof fn follows_pop(before: Fingerprint, scores: [Int]) {
   require before.is_of(scores) and scores.size > 0
-  claim before.without_oldest(scores[0]).is_of(scores[1..])
+  claim before.without_first(scores[0]).is_of(scores[1..])
 
   inverse_undoes(value_of(scores[1..]), digit(scores[0]))
   inverse_undoes(base_power(scores.size - 1), 0)
 }
 
-proof fn value_with_newest(scores: [Int], score: Int) {
+proof fn value_with_last(scores: [Int], score: Int) {
   claim value_of(scores + [score])
     == (value_of(scores) + base_power(scores.size) * (digit(score) + base - 1)) % modulus
 
   if scores.size > 0 {
-    value_with_newest(scores[1..], score)
+    value_with_last(scores[1..], score)
     prove (scores + [score])[1..] == scores[1..] + [score]
   }
 }
 
-proof fn inverse_undoes(value: Int, oldest: Int) {
-  require 0 <= value < modulus and 0 <= oldest < modulus
-  claim ((value * base + oldest) % modulus + modulus - oldest) * base_inverse % modulus == value
+proof fn inverse_undoes(value: Int, first: Int) {
+  require 0 <= value < modulus and 0 <= first < modulus
+  claim ((value * base + first) % modulus + modulus - first) * base_inverse % modulus == value
 }

@@ -1,19 +1,22 @@
 fn fingerprint_of(scores: [Int]) -> Fingerprint {
   var fingerprint = Fingerprint.new()
-  for score in scores { fingerprint = fingerprint.with_newest(score) }
+  for score in scores { fingerprint = fingerprint.with_last(score) }
   fingerprint
 }
 
-test "removing the oldest scores leaves no trace of them" (older: List<Int>, newer: List<Int>) {
-  var fingerprint = fingerprint_of(older + newer)
-  for score in older { fingerprint = fingerprint.without_oldest(score) }
-  expect fingerprint == fingerprint_of(newer)
+test "removing scores from the front leaves no trace of them" (
+  earlier: List<Int>,
+  later: List<Int>,
+) {
+  var fingerprint = fingerprint_of(earlier + later)
+  for score in earlier { fingerprint = fingerprint.without_first(score) }
+  expect fingerprint == fingerprint_of(later)
 }
 
-test "it doesn't matter which end the scores were added at" (older: List<Int>, newer: List<Int>) {
-  var fingerprint = fingerprint_of(newer)
-  for score in reverse older { fingerprint = fingerprint.with_oldest(score) }
-  expect fingerprint == fingerprint_of(older + newer)
+test "it doesn't matter which end the scores were added at" (earlier: List<Int>, later: List<Int>) {
+  var fingerprint = fingerprint_of(later)
+  for score in reverse earlier { fingerprint = fingerprint.with_first(score) }
+  expect fingerprint == fingerprint_of(earlier + later)
 }
 
 // These were worked out apart from this code, with whole powers and no limit on a number's size.
@@ -28,7 +31,7 @@ test "no two sequences of up to four awkward scores share one" {
   scores = [0, 1, 2, 3, -1, -2, 1 << 31, 1 << 32, modulus, modulus + 1, -modulus, min, min + 1, max]
   var level: List<Fingerprint> = [Fingerprint.new()], all = copy level
   for _ in 0..4 {
-    level = level.flat_map(shorter => scores.map(score => shorter.with_newest(score)))
+    level = level.flat_map(shorter => scores.map(score => shorter.with_last(score)))
     all.extend(level)
   }
 

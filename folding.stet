@@ -22,14 +22,14 @@ internal spec fn list_fold<T: Owned, A, E>(
 
 // A list can be folded a piece at a time.
 internal proof fn fold_of_joined<T: Owned, A, E>(
-  older: [T],
-  newer: [T],
+  earlier: [T],
+  later: [T],
   start: Outcome<A, E>,
   combine: fn(take A, T) -> A fails E,
 ) {
   claim identical(
-    list_fold(older + newer, start, combine),
-    list_fold(newer, list_fold(older, start, combine), combine),
+    list_fold(earlier + later, start, combine),
+    list_fold(later, list_fold(earlier, start, combine), combine),
   )
 }
 

@@ -10,20 +10,20 @@ internal type LinkedQueue<T: Owned> {
   // What was pushed at the front. It's popped first, and never takes part in a rotation.
   ahead: Stack<T>,
   ahead_size: Size,
-  parts: Parts<T>,
+  stacks: Stacks<T>,
   internal readonly size: Size,
 }
-  claim @ahead_size == @ahead.items().size and @size == @ahead_size + @parts.items().size
-  claim @parts.is_on_schedule(calls_behind: 0)
-  claim @parts.frees_in_time(calls_behind: 0)
+  claim @ahead_size == @ahead.items().size and @size == @ahead_size + @stacks.items().size
+  claim @stacks.is_on_schedule(calls_behind: 0)
+  claim @stacks.frees_in_time(calls_behind: 0)
 
 // Items are popped from `front` and pushed on `back`. As soon as the back holds more than half of
 // them, a rotation takes it over and starts to build the next middle. Each push and pop advances
-// that, so it's finished before the older items run out, and before another has to start.
+// that, so it's finished before the front and middle run out, and before another has to start.
 //
 // Hood and Melville rotate the front itself, but then the rotation's copy keeps what's popped. Here
 // the front is never copied, and the middle replaces it when it runs out.
-type Parts<T: Owned> {
+type Stacks<T: Owned> {
   front: Stack<T>,
   middle: Stack<T>,
   rotation: Rotation<T>?,
@@ -35,11 +35,11 @@ type Parts<T: Owned> {
   leftovers: Stack<T>,
 }
 
-// The plain list that a version stands for, oldest first. The claims are written in terms of it.
-internal spec fn LinkedQueue.items(self) -> [T] { @ahead.items() + @parts.items() }
+// The plain list that a version stands for, from the front. The claims are written in terms of it.
+internal spec fn LinkedQueue.items(self) -> [T] { @ahead.items() + @stacks.items() }
 
 // A call changes only a few cells, and never walks a stack, whatever the size of the queue.
-internal spec fn does_bounded_work() -> Bool {
+internal spec fn changes_few_cells() -> Bool {
   Stack.push.calls.size <= 1
     and Stack.pop.calls.size <= 2
     and Stack.move_top_to.calls.size <= 4
@@ -50,7 +50,7 @@ internal spec fn does_bounded_work() -> Bool {
 internal fn LinkedQueue.new() -> LinkedQueue<T> {
   claim result.items().size == 0
 
-  parts = Parts<T> {
+  stacks = Stacks<T> {
     front: Stack.new(),
     middle: Stack.new(),
     rotation: none,
@@ -59,25 +59,25 @@ internal fn LinkedQueue.new() -> LinkedQueue<T> {
     leftovers: Stack.new(),
   }
 
-  LinkedQueue { ahead: Stack.new(), ahead_size: 0, parts, size: 0 }
+  LinkedQueue { ahead: Stack.new(), ahead_size: 0, stacks, size: 0 }
 }
 
 internal fn LinkedQueue.push(take self, take item: T) -> LinkedQueue<T> {
   claim identical(result.items(), (old self).items() + [old item])
-  claim does_bounded_work()
+  claim changes_few_cells()
   claim never panics
 
   if @size >= most_items { out_of_memory() }
-  @parts.back.push(Frozen.of(item))
-  @parts.back_size += 1
+  @stacks.back.push(Frozen.of(item))
+  @stacks.back_size += 1
   @size += 1
-  @parts.rotate(@size - @ahead_size)
+  @stacks.rotate(@size - @ahead_size)
   self
 }
 
 internal fn LinkedQueue.push_front(take self, take item: Frozen<T>) -> LinkedQueue<T> {
   claim identical(result.items(), [(old item).value] + (old self).items())
-  claim does_bounded_work()
+  claim changes_few_cells()
   claim never panics
 
   if @size >= most_items { out_of_memory() }
@@ -88,13 +88,13 @@ internal fn LinkedQueue.push_front(take self, take item: Frozen<T>) -> LinkedQue
 }
 
 internal fn LinkedQueue.pop(take self) -> (Frozen<T>, LinkedQueue<T>)? {
-  claim if result is some((oldest, rest)) {
-    identical([oldest.value] + rest.items(), (old self).items())
+  claim if result is some((first, rest)) {
+    identical([first.value] + rest.items(), (old self).items())
   } else {
     (old self).items().size == 0
   }
 
-  claim does_bounded_work()
+  claim changes_few_cells()
   claim never panics
 
   if @ahead_size > 0 {
@@ -104,18 +104,18 @@ internal fn LinkedQueue.pop(take self) -> (Frozen<T>, LinkedQueue<T>)? {
     return (first, self)
   }
 
-  if @parts.front.is_empty() {
-    @parts.front = replace(edit @parts.middle, Stack.new())
-    if edit @parts.rotation is some(rotation) { rotation.give_up_middle() }
+  if @stacks.front.is_empty() {
+    @stacks.front = replace(edit @stacks.middle, Stack.new())
+    if edit @stacks.rotation is some(rotation) { rotation.give_up_middle() }
   }
 
-  item = try @parts.front.pop()
+  item = try @stacks.front.pop()
   @size -= 1
-  @parts.rotate(@size)
+  @stacks.rotate(@size)
   (item, self)
 }
 
-// A borrow of each item, oldest first.
+// A borrow of each item, from the front.
 internal fn LinkedQueue.in_order(self) -> List<read T> {
   claim identical(result, @items())
   claim terminates
@@ -124,15 +124,15 @@ internal fn LinkedQueue.in_order(self) -> List<read T> {
   var list = List<read T>()
   list.reserve(@size)
   @ahead.lend_top_first(edit list)
-  @parts.front.lend_top_first(edit list)
-  @parts.middle.lend_top_first(edit list)
-  if @parts.rotation is some(rotation) { rotation.lend_items(edit list) }
-  @parts.back.lend_bottom_first(edit list)
+  @stacks.front.lend_top_first(edit list)
+  @stacks.middle.lend_top_first(edit list)
+  if @stacks.rotation is some(rotation) { rotation.lend_items(edit list) }
+  @stacks.back.lend_bottom_first(edit list)
   list
 }
 
 // Starts a rotation if one is due, and advances the one that's under way.
-fn Parts.rotate(edit self, size: Size) {
+fn Stacks.rotate(edit self, size: Size) {
   proved require size == @items().size and @is_on_schedule(calls_behind: 1)
   proved require @frees_in_time(calls_behind: 1)
   claim identical(@items(), (old self).items())
@@ -160,24 +160,24 @@ fn Parts.rotate(edit self, size: Size) {
   }
 }
 
-spec fn Parts.items(self) -> [T] {
+spec fn Stacks.items(self) -> [T] {
   rotating: [T] = if @rotation is some(rotation) { rotation.items() } else { [] }
   @front.items() + @middle.items() + rotating + @back.bottom_first()
 }
 
 // How many more calls can be made before the back holds more than half of the items.
-spec fn Parts.slack(self) -> Int { @items().size - 2 * @back_size }
+spec fn Stacks.slack(self) -> Int { @items().size - 2 * @back_size }
 
 // Whether the rotation will finish in time. A push or a pop leaves it one call behind, until
 // `rotate` catches up.
-spec fn Parts.is_on_schedule(self, calls_behind: Int) -> Bool {
+spec fn Stacks.is_on_schedule(self, calls_behind: Int) -> Bool {
   slack = @slack()
   if @back_size != @back.items().size { return false }
   rotation = @rotation else return slack + calls_behind >= 0
 
   identical(rotation.outcome(), @middle.items() + rotation.items())
     and rotation.appends_left() <= @middle.items().size
-    // The older items won't run out first.
+    // The front and middle won't run out first.
     and @front.items().size + @middle.items().size + calls_behind
       >= max(rotation.reversals_left(), 1)
     // Nor will the next rotation be due.
@@ -186,7 +186,7 @@ spec fn Parts.is_on_schedule(self, calls_behind: Int) -> Bool {
 }
 
 // Whether the leftovers will be gone by the time that the next rotation is due.
-spec fn Parts.frees_in_time(self, calls_behind: Int) -> Bool {
+spec fn Stacks.frees_in_time(self, calls_behind: Int) -> Bool {
   calls_left = @slack() + calls_behind
   rotation = @rotation else return @leftovers.items().size <= calls_left
 

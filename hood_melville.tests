@@ -28,8 +28,8 @@ fn Version.expect_agreement(self) {
 
   // Leftovers are gone before the next rotation makes more, and an empty queue keeps no items
   // alive.
-  if @queue.parts.rotation is not none or @queue.size == 0 {
-    expect @queue.parts.leftovers.is_empty()
+  if @queue.stacks.rotation is not none or @queue.size == 0 {
+    expect @queue.stacks.leftovers.is_empty()
   }
 }
 

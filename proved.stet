@@ -150,11 +150,11 @@ fn text_score(text: Text) -> Int { text.size }
 fn ticket_score(ticket: Ticket) -> Int { ticket.seats.size }
 
 // A version's history leaves no trace in its fingerprint.
-pub fn fingerprint_forgets(oldest: Int, items: List<Int>, newest: Int) -> Bool {
+pub fn fingerprint_forgets(first: Int, items: List<Int>, last: Int) -> Bool {
   claim result
 
-  (_, rest) = ScoredQueue.of([oldest] + items, own_score).push(newest).pop() else return false
-  rest.fingerprint() == ScoredQueue.of(items + [newest], own_score).fingerprint()
+  (_, rest) = ScoredQueue.of([first] + items, own_score).push(last).pop() else return false
+  rest.fingerprint() == ScoredQueue.of(items + [last], own_score).fingerprint()
 }
 
 // Nor does the end that an item was pushed at.

@@ -153,7 +153,7 @@ fn Register.fingerprint_of(self, version: any AnyQueue<T>) -> Int {
     score = @scoring.score(item)
     proof follows_push(fingerprint, scores[..at], score)
     prove scores[..at + 1] == scores[..at] + [score]
-    fingerprint = fingerprint.with_newest(score)
+    fingerprint = fingerprint.with_last(score)
   }
 
   fingerprint.value

@@ -9,7 +9,7 @@
 //     reversed                          2 1              3 4 5          3 4 5
 //     appended                                           3 4 5          1 2 3 4 5
 //
-// The oldest item is at the bottom of reversed_middle, where no pop could release it. So before the
+// The first item is at the bottom of reversed_middle, where no pop could release it. So before the
 // queue pops from its middle, the rotation gives up its copy, and goes on with the back alone.
 import ./stack { Stack }
 
@@ -24,10 +24,11 @@ internal type Rotation<T: Owned> {
   claim @old_middle.items().size <= @old_back.items().size
   claim if @old_back.items().size > 0 { identical(@new_middle.items(), @reversed_back.items()) }
 
-// The items that it took from the back, oldest first.
+// The items that it took from the back, in the queue's order.
 internal spec fn Rotation.items(self) -> [T] { @old_back.bottom_first() + @reversed_back.items() }
 
-// What the new middle will be, oldest first. Together with `items`, it's all that the stacks hold.
+// What the new middle will be, from the front. Together with `items`, it's all that the stacks
+// hold.
 internal spec fn Rotation.outcome(self) -> [T] {
   @reversed_middle.bottom_first()
     + @old_middle.items()
@@ -102,7 +103,7 @@ internal fn Rotation.into_middle(take self) -> Stack<T> {
   @new_middle
 }
 
-// Adds a borrow of each item that it took from the back, oldest first.
+// Adds a borrow of each item that it took from the back, in the queue's order.
 internal fn Rotation.lend_items(self, edit list: List<read T>) {
   from self
   claim identical(list, old list + @items())

@@ -10,7 +10,7 @@ import ./folding { Outcome, appends, fold_collects, fold_lends, fold_of_joined, 
 import ./hood_melville { LinkedQueue, most_items }
 import ./register
 import ./scored
-import ./tray { Batch, Item, Tray, batch_items, batch_size, tray_after_oldest }
+import ./tray { Batch, Item, Tray, batch_items, batch_size, tray_after_first }
 
 // A queue that also gives a fingerprint of its items.
 pub type ScoredQueue<T: Owned> = scored.ScoredQueue<T>
@@ -28,19 +28,19 @@ pub type Queue<T: Owned> { parts: Parts<T>, pub readonly size: Size }
 // A rotation costs far more than the rest of a call, so it moves whole chunks of items, and few
 // calls have to advance it. An item passes through these parts from right to left:
 //
-//     front           chunks.oldest     chunks.waiting   pile                  tray
+//     front           chunks.first      chunks.waiting   pile                  back
 //     is popped from  gives up a batch  rotates          fills up to a chunk   fills up to a batch
 //
-// In a short queue, the pile becomes the oldest chunk before it's full. With no chunks the pile is
-// empty, and once the front is too, items are popped from the tray. An item that's pushed at the
-// front goes the other way, into the front, and from there into the oldest chunk.
+// In a short queue, the pile becomes the first chunk before it's full. With no chunks the pile is
+// empty, and once the front is too, items are popped from the back. An item that's pushed at the
+// front goes the other way, into the front, and from there into the first chunk.
 //
 // No part keeps an item that has been popped, even for a moment. That item might hold an earlier
 // version, which would keep another, and so on without limit.
-type Parts<T: Owned> { front: Tray<T>, chunks: Frozen<Chunks<T>>?, pile: Pile<T>, tray: Tray<T> }
+type Parts<T: Owned> { front: Tray<T>, chunks: Frozen<Chunks<T>>?, pile: Pile<T>, back: Tray<T> }
 
 // These share a Frozen so that copying a version raises one count for all of them.
-type Chunks<T: Owned> { oldest: Frozen<Chunk<T>>, waiting: LinkedQueue<Chunk<T>> }
+type Chunks<T: Owned> { first: Frozen<Chunk<T>>, waiting: LinkedQueue<Chunk<T>> }
 
 // The plain list that a version stands for, front first. The claims are written in terms of it.
 pub spec fn Queue.items(self) -> [T] {
@@ -54,9 +54,9 @@ pub spec fn Queue.items(self) -> [T] {
 // work.tests counts every step.
 internal spec fn does_bounded_work() -> Bool {
   chunks_made = Chunk.of.calls.size + Chunk.of_batch.calls.size
-  chunks_edited = Chunk.add_oldest.calls.size + Chunk.remove_oldest.calls.size
+  chunks_edited = Chunk.add_first_batch.calls.size + Chunk.remove_first_batch.calls.size
   chunks_made + chunks_edited <= 1
-    and hood_melville.does_bounded_work()
+    and hood_melville.changes_few_cells()
     and Pile.batches never called
     and Chunk.fold never called
 }
@@ -67,10 +67,10 @@ pub fn Queue.new() -> Queue<T> {
   claim terminates
   claim never panics
 
-  Queue { parts: Parts { front: :empty, chunks: none, pile: Pile.new(), tray: :empty }, size: 0 }
+  Queue { parts: Parts { front: :empty, chunks: none, pile: Pile.new(), back: :empty }, size: 0 }
 }
 
-// A queue of these items, whose first is the oldest.
+// A queue of these items, whose first is at the front.
 pub fn Queue.of(take items: List<T>) -> Queue<T> {
   claim identical(result.items(), old items)
   claim terminates
@@ -100,7 +100,7 @@ pub inline fn Queue.peek(self) -> read T? {
   claim never panics
   claim never allocates
 
-  (try @parts.oldest()).value
+  (try @parts.first_item()).value
 }
 
 // Returns a version that has `item` at the back. A caller that goes on using the old version keeps
@@ -113,8 +113,8 @@ pub inline fn Queue.push(take self, take item: T) -> Queue<T> {
 
   if @size >= most_items { out_of_memory() }
   @size += 1
-  if @parts.tray.add(Frozen.of(item)) is some(batch) {
-    @parts.pile.add(batch)
+  if @parts.back.add_last(Frozen.of(item)) is some(batch) {
+    @parts.pile.add_last(batch)
     if @parts.pile.batch_count == most_batches or @parts.chunks is none {
       @parts = @parts.with_pile_as_chunk()
     }
@@ -132,8 +132,8 @@ pub fn Queue.push_front(take self, take item: T) -> Queue<T> {
 
   if @size >= most_items { out_of_memory() }
   @size += 1
-  if @parts.front.add_oldest(Frozen.of(item)) is some(batch) {
-    @parts = @parts.with_oldest_batch(batch)
+  if @parts.front.add_first(Frozen.of(item)) is some(batch) {
+    @parts = @parts.with_first_batch(batch)
   }
 
   self
@@ -142,8 +142,8 @@ pub fn Queue.push_front(take self, take item: T) -> Queue<T> {
 // Returns the item at the front and a version without it, or none if the queue is empty. The item
 // is Frozen because other versions may still hold it.
 pub inline fn Queue.pop(take self) -> (Frozen<T>, Queue<T>)? {
-  claim if result is some((oldest, rest)) {
-    identical([oldest.value] + rest.items(), (old self).items())
+  claim if result is some((first, rest)) {
+    identical([first.value] + rest.items(), (old self).items())
   } else {
     (old self).items().size == 0
   }
@@ -152,12 +152,12 @@ pub inline fn Queue.pop(take self) -> (Frozen<T>, Queue<T>)? {
   claim terminates
   claim never panics
 
-  item: Frozen<T> = try @parts.oldest()
+  item: Frozen<T> = try @parts.first_item()
   @size -= 1
   if @parts.front is :empty {
-    @parts = @parts.without_oldest()
+    @parts = @parts.with_front_refilled()
   } else {
-    @parts.front.remove_oldest()
+    @parts.front.remove_first()
   }
 
   (item, self)
@@ -185,23 +185,23 @@ pub fn Queue.fold<T: Owned, A, E>(self, take initial: A, combine: fn(take A, T) 
   proof {
     fold_of_joined(front, chunked, start, combine)
     fold_of_joined(front + chunked, piled, start, combine)  // This adds the pile.
-    fold_of_joined(front + chunked + piled, @parts.tray.items(), start, combine)
+    fold_of_joined(front + chunked + piled, @parts.back.items(), start, combine)
   }
 
   var folded = @parts.front.fold(initial, combine)
   if @parts.chunks is some(chunks) {
     proof fold_of_joined(
-      chunks.oldest.items(),
+      chunks.first.items(),
       joined(chunks.waiting.items()),
       :so_far(folded),
       combine,
     )
-    folded = chunks.oldest.fold(folded, combine)
+    folded = chunks.first.fold(folded, combine)
     folded = fold_chunks(chunks.waiting, folded, combine)
   }
 
   folded = @parts.pile.fold(folded, combine)
-  @parts.tray.fold(folded, combine)
+  @parts.back.fold(folded, combine)
 }
 
 // A copy of each item, from the front.
@@ -244,7 +244,7 @@ Queue<T: Owned + Shown> is Shown {
   fn text(self) -> Text { "{@in_order()}" }
 }
 
-// A borrow of each item, oldest first.
+// A borrow of each item, from the front.
 internal fn Queue.in_order(self) -> List<read T> {
   claim identical(result, @items())
   claim terminates
@@ -266,7 +266,7 @@ inline fn Queue.lent(self, lend: fn(take List<read T>, T) -> List<read T>) -> Li
   @fold(list, lend)
 }
 
-// Folds the items of the chunks that are waiting, oldest first.
+// Folds the items of the chunks that are waiting, from the front.
 inline fn fold_chunks<T: Owned, A, E>(
   waiting: LinkedQueue<Chunk<T>>,
   take initial: A,
@@ -299,7 +299,7 @@ inline fn fold_chunks<T: Owned, A, E>(
   folded
 }
 
-inline fn Parts.oldest(self) -> read Item<T>? {
+inline fn Parts.first_item(self) -> read Item<T>? {
   proved require @is_settled()
   claim (result is none) == (@count() == 0)
   claim if result is some(item) {
@@ -308,10 +308,10 @@ inline fn Parts.oldest(self) -> read Item<T>? {
     @items().size == 0
   }
 
-  if @front.oldest() is some(item) { return item }
-  if @chunks is some(chunks) { return chunks.oldest.oldest()[batch_size - 1] }
+  if @front.first() is some(item) { return item }
+  if @chunks is some(chunks) { return chunks.first.first_batch()[batch_size - 1] }
 
-  @tray.oldest()
+  @back.first()
 }
 
 // The next three take their Parts by value, since editing it in place made a search 5% slower.
@@ -323,56 +323,56 @@ fn Parts.with_pile_as_chunk(take self) -> Parts<T> {
 
   chunk = Chunk.of(replace(edit @pile, Pile.new()))
   if @chunks.take() is some(chunks) {
-    Chunks { oldest, waiting } = chunks.into_owned()
-    @chunks = Frozen.of(Chunks { oldest, waiting: waiting.push(chunk) })
+    Chunks { first, waiting } = chunks.into_owned()
+    @chunks = Frozen.of(Chunks { first, waiting: waiting.push(chunk) })
   } else {
-    @chunks = Frozen.of(Chunks { oldest: Frozen.of(chunk), waiting: LinkedQueue.new() })
+    @chunks = Frozen.of(Chunks { first: Frozen.of(chunk), waiting: LinkedQueue.new() })
   }
 
   self
 }
 
-// Puts a batch ahead of the chunks. If the oldest one has no room, it goes back to wait.
-fn Parts.with_oldest_batch(take self, take batch: Batch<T>) -> Parts<T> {
+// Puts a batch ahead of the chunks. If the first one has no room, it goes back to wait.
+fn Parts.with_first_batch(take self, take batch: Batch<T>) -> Parts<T> {
   proved require @is_settled() and @front.count() == 0
   claim result.count() == (old self).count() + batch_size and result.is_settled()
   claim identical(result.items(), batch_items(old batch) + (old self).items())
 
   chunks = @chunks.take() else {
     @chunks =
-      Frozen.of(Chunks { oldest: Frozen.of(Chunk.of_batch(batch)), waiting: LinkedQueue.new() })
+      Frozen.of(Chunks { first: Frozen.of(Chunk.of_batch(batch)), waiting: LinkedQueue.new() })
     return self
   }
 
-  var Chunks { oldest, waiting } = chunks.into_owned()
-  if oldest.batch_count() < most_batches {
-    oldest.edit_value(chunk => chunk.add_oldest(batch))
+  var Chunks { first, waiting } = chunks.into_owned()
+  if first.batch_count() < most_batches {
+    first.edit_value(chunk => chunk.add_first_batch(batch))
   } else {
-    waiting = waiting.push_front(oldest)
-    oldest = Frozen.of(Chunk.of_batch(batch))
+    waiting = waiting.push_front(first)
+    first = Frozen.of(Chunk.of_batch(batch))
   }
 
-  @chunks = Frozen.of(Chunks { oldest, waiting })
+  @chunks = Frozen.of(Chunks { first, waiting })
   self
 }
 
 // Removes an item when the front is empty. If it's in a batch, the others there become the front.
-fn Parts.without_oldest(take self) -> Parts<T> {
+fn Parts.with_front_refilled(take self) -> Parts<T> {
   proved require @is_settled() and @front.count() == 0 and @count() > 0
   claim result.count() == (old self).count() - 1 and result.is_settled()
   claim identical(result.items(), (old self).items()[1..])
 
   var chunks = @chunks.take() else {
-    @tray.remove_oldest()
+    @back.remove_first()
     return self
   }
 
-  @front = tray_after_oldest(chunks.oldest.oldest())
-  if chunks.oldest.batch_count() > 1 {
-    chunks.edit_value(edited => edited.oldest.edit_value(chunk => chunk.remove_oldest()))
+  @front = tray_after_first(chunks.first.first_batch())
+  if chunks.first.batch_count() > 1 {
+    chunks.edit_value(edited => edited.first.edit_value(chunk => chunk.remove_first_batch()))
     @chunks = chunks
-  } else if chunks.into_owned().waiting.pop() is some((oldest, waiting)) {
-    @chunks = Frozen.of(Chunks { oldest, waiting })
+  } else if chunks.into_owned().waiting.pop() is some((first, waiting)) {
+    @chunks = Frozen.of(Chunks { first, waiting })
   } else if @pile.batch_count > 0 {
     return @with_pile_as_chunk()
   }
@@ -383,12 +383,12 @@ fn Parts.without_oldest(take self) -> Parts<T> {
 spec fn Parts.items(self) -> [T] {
   claim result.size == @count()
 
-  @front.items() + @chunked_items() + @pile.items() + @tray.items()
+  @front.items() + @chunked_items() + @pile.items() + @back.items()
 }
 
 spec fn Parts.chunked_items(self) -> [T] {
   chunks = @chunks else return []
-  chunks.oldest.items() + joined(chunks.waiting.items())
+  chunks.first.items() + joined(chunks.waiting.items())
 }
 
 spec fn joined<T: Owned>(chunks: [Chunk<T>]) -> [T] {
@@ -405,9 +405,9 @@ proof fn counts_add_up<T: Owned>(chunks: [Chunk<T>]) {
 
 // How many items there are, worked out without looking at any.
 spec fn Parts.count(self) -> Int {
-  unchunked = @front.count() + @pile.batch_count * batch_size + @tray.count()
+  unchunked = @front.count() + @pile.batch_count * batch_size + @back.count()
   chunks = @chunks else return unchunked
-  unchunked + chunks.oldest.count() + total_count(chunks.waiting.items())
+  unchunked + chunks.first.count() + total_count(chunks.waiting.items())
 }
 
 spec fn total_count<T: Owned>(chunks: [Chunk<T>]) -> Int {
@@ -416,7 +416,7 @@ spec fn total_count<T: Owned>(chunks: [Chunk<T>]) -> Int {
   chunks.sum(chunk => chunk.count())
 }
 
-// Whether the oldest item is where `oldest` looks for it, and the pile has room.
+// Whether the first item is where `first_item` looks for it, and the pile has room.
 spec fn Parts.is_settled(self) -> Bool {
   if @chunks is none { @pile.batch_count == 0 } else { @pile.batch_count < most_batches }
 }

@@ -38,8 +38,8 @@ fn Version.expect_agreement(self) {
 
   // An empty queue keeps no items alive.
   if @queue.is_empty() {
-    Parts { front, chunks, pile, tray } = @queue.parts
-    expect front is :empty and chunks is none and pile.batches().is_empty() and tray is :empty
+    Parts { front, chunks, pile, back } = @queue.parts
+    expect front is :empty and chunks is none and pile.batches().is_empty() and back is :empty
   }
 }
 
@@ -89,7 +89,7 @@ test "so does every sequence of up to 9, on a queue that was made from a list" {
 
 const chunk_size = most_batches * batch_size
 
-// The first batch becomes the oldest chunk, so a queue of this size has just added a chunk behind
+// The first batch becomes a chunk by itself, so a queue of this size has just added a chunk behind
 // it.
 fn size_with(waiting_chunks: Int) -> Int { batch_size + waiting_chunks * chunk_size }
 
@@ -131,7 +131,7 @@ test "so does every sequence of up to 6 calls that may push at the front" {
   explore_both_ends(version_of(each(0..=10), popped: 0), 6)
 }
 
-test "so does every sequence of up to 3 of those, where the oldest chunk is full or runs out" {
+test "so does every sequence of up to 3 of those, where the first chunk is full or runs out" {
   chunks = each(2, 3)
   var version = version_of(size_with(chunks) - 1, size_with(1) + each(-2..=1))
 
@@ -292,7 +292,7 @@ test "a fold stops at its closure's first failure" {
 }
 
 test "it stops wherever that item is kept" {
-  // These are in the front, the oldest chunk, a waiting one, the pile and the tray.
+  // These are in the front tray, the first chunk, a waiting one, the pile and the back tray.
   limit = each(0, 3, 100, size_with(1) + 4, size_with(1) + 10)
   var calls = 0
   expect Queue.of(List.filled_by(size_with(1) + 12, i => i + 1))

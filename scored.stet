@@ -53,7 +53,7 @@ pub fn ScoredQueue.new(take score: fn(T) -> Int) -> ScoredQueue<T> {
   ScoredQueue { queue: Queue.new(), scoring, rolling: Fingerprint.new(), size: 0 }
 }
 
-// A queue of these items, whose first is the oldest.
+// A queue of these items, whose first is at the front.
 pub fn ScoredQueue.of(take items: List<T>, take score: fn(T) -> Int) -> ScoredQueue<T> {
   claim identical(result.items(), old items)
   claim result.is_in_step() and identical(result.scoring.score, old score)
@@ -112,7 +112,7 @@ pub fn ScoredQueue.push(take self, take item: T) -> ScoredQueue<T> {
   score = @scoring.score(item)
   proof if @is_in_step() { follows_push(@rolling, @scoring.scores(@items()), score) }
   queue = (take @queue).push(item)
-  ScoredQueue { size: queue.size, queue, scoring: @scoring, rolling: @rolling.with_newest(score) }
+  ScoredQueue { size: queue.size, queue, scoring: @scoring, rolling: @rolling.with_last(score) }
 }
 
 // Scores `item`, and returns a version that has it at the front, so that it's the next to be
@@ -129,14 +129,14 @@ pub fn ScoredQueue.push_front(take self, take item: T) -> ScoredQueue<T> {
   }
 
   queue = (take @queue).push_front(item)
-  ScoredQueue { size: queue.size, queue, scoring: @scoring, rolling: @rolling.with_oldest(score) }
+  ScoredQueue { size: queue.size, queue, scoring: @scoring, rolling: @rolling.with_first(score) }
 }
 
 // Returns the item at the front and a version without it, or none if the queue is empty. Scores
 // aren't kept, so it scores that item again.
 pub fn ScoredQueue.pop(take self) -> (Frozen<T>, ScoredQueue<T>)? {
-  claim if result is some((oldest, rest)) {
-    identical([oldest.value] + rest.items(), (old self).items())
+  claim if result is some((first, rest)) {
+    identical([first.value] + rest.items(), (old self).items())
   } else {
     (old self).items().size == 0
   }
@@ -147,7 +147,7 @@ pub fn ScoredQueue.pop(take self) -> (Frozen<T>, ScoredQueue<T>)? {
 
   proof if @is_in_step() and @size > 0 { follows_pop(@rolling, @scoring.scores(@items())) }
   (item, queue) = try (take @queue).pop()
-  rolling = @rolling.without_oldest(@scoring.score(item))
+  rolling = @rolling.without_first(@scoring.score(item))
   (item, ScoredQueue { size: queue.size, queue, scoring: @scoring, rolling })
 }
 

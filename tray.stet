@@ -1,4 +1,4 @@
-// A tray holds a version's newest or oldest items in the version itself, so that most pushes and
+// A tray holds a version's first or last few items in the version itself, so that most pushes and
 // pops allocate nothing but their item, whether or not another version shares the queue.
 //
 // It's a variant because an array of optionals measured a tenth slower in a search, which copies
@@ -11,10 +11,10 @@ internal type Item<T: Owned> = Frozen<T>
 // The item that doesn't fit in a tray makes a batch with those that did.
 internal const batch_size = 8
 
-// Its items are newest first.
+// Its items run from back to front.
 internal type Batch<T: Owned> = [Item<T>; batch_size]
 
-// Its items are oldest first.
+// Its items run from front to back.
 internal type Tray<T: Owned> =
   | empty
   | one(Item<T>)
@@ -38,7 +38,7 @@ internal spec fn Tray.count(self) -> Int {
   }
 }
 
-// The list that a tray stands for, oldest first.
+// The list that a tray stands for, from the front.
 internal spec fn Tray.items(self) -> [T] {
   claim result.size == @count()
 
@@ -54,11 +54,11 @@ internal spec fn Tray.items(self) -> [T] {
   }
 }
 
-// The list that a batch stands for, oldest first.
+// The list that a batch stands for, from the front.
 internal spec fn batch_items<T: Owned>(batch: Batch<T>) -> [T] {
   claim result.size == batch_size
-  claim every newer in 0..batch_size {
-    identical(result[batch_size - 1 - newer], batch[newer].value)
+  claim every from_back in 0..batch_size {
+    identical(result[batch_size - 1 - from_back], batch[from_back].value)
   }
 
   // With `map` and `reversed`, an importer's proofs fail for some item types (test/importer.sh).
@@ -66,7 +66,7 @@ internal spec fn batch_items<T: Owned>(batch: Batch<T>) -> [T] {
   [a.value, b.value, c.value, d.value, e.value, f.value, g.value, h.value]
 }
 
-// Folds a batch's items, oldest first.
+// Folds a batch's items, from the front.
 internal inline fn fold_batch<T: Owned, A, E>(
   batch: Batch<T>,
   take initial: A,
@@ -90,7 +90,7 @@ internal inline fn fold_batch<T: Owned, A, E>(
 }
 
 // Adds an item. If the tray was full, this empties it and returns the batch.
-internal inline fn Tray.add(edit self, take item: Item<T>) -> Batch<T>? {
+internal inline fn Tray.add_last(edit self, take item: Item<T>) -> Batch<T>? {
   claim if result is some(batch) {
     identical(batch_items(batch), (old self).items() + [(old item).value]) and @items().size == 0
   } else {
@@ -114,7 +114,7 @@ internal inline fn Tray.add(edit self, take item: Item<T>) -> Batch<T>? {
 }
 
 // Adds an item ahead of the others. If the tray was full, this empties it and returns the batch.
-internal fn Tray.add_oldest(edit self, take item: Item<T>) -> Batch<T>? {
+internal fn Tray.add_first(edit self, take item: Item<T>) -> Batch<T>? {
   claim if result is some(batch) {
     identical(batch_items(batch), [(old item).value] + (old self).items()) and @items().size == 0
   } else {
@@ -137,8 +137,8 @@ internal fn Tray.add_oldest(edit self, take item: Item<T>) -> Batch<T>? {
   none
 }
 
-// A tray of all of a batch's items but the oldest.
-internal fn tray_after_oldest<T: Owned>(batch: Batch<T>) -> Tray<T> {
+// A tray of all of a batch's items but the first.
+internal fn tray_after_first<T: Owned>(batch: Batch<T>) -> Tray<T> {
   claim identical(result.items(), batch_items(batch)[1..])
   claim result.count() == batch_size - 1
 
@@ -146,7 +146,7 @@ internal fn tray_after_oldest<T: Owned>(batch: Batch<T>) -> Tray<T> {
   :seven(b, c, d, e, f, g, h)
 }
 
-internal fn Tray.oldest(self) -> read Item<T>? {
+internal fn Tray.first(self) -> read Item<T>? {
   claim if result is some(item) {
     identical(@items().first(), some(item.value))
   } else {
@@ -162,7 +162,7 @@ internal fn Tray.oldest(self) -> read Item<T>? {
   }
 }
 
-internal fn Tray.remove_oldest(edit self) {
+internal fn Tray.remove_first(edit self) {
   claim identical(@items(), (old self).items()[min(1, (old self).items().size)..])
   claim @count() == max((old self).count() - 1, 0)
 
@@ -177,7 +177,7 @@ internal fn Tray.remove_oldest(edit self) {
   }
 }
 
-// A borrow of each item, oldest first.
+// A borrow of each item, from the front.
 internal fn Tray.in_order(self) -> List<read T> {
   claim identical(result, @items())
 
@@ -193,7 +193,7 @@ internal fn Tray.in_order(self) -> List<read T> {
   }
 }
 
-// Folds a tray's items, oldest first.
+// Folds a tray's items, from the front.
 internal inline fn Tray.fold<T: Owned, A, E>(
   self,
   take initial: A,

@@ -189,8 +189,8 @@ test "a register does little work on a new fingerprint, however large it or the 
   (size, versions) = each((10, 20_000), (100_000, 100))
   queue = ScoredQueue.of(List.filled(size, 1), times(_, 3))
   var register = Register<Int>.new(times(_, 3)), total = Work {}
-  for newest in 0..versions {
-    version = queue.push(newest)
+  for last in 0..versions {
+    version = queue.push(last)
     work = work_of(() => { _ = (register.id_of(version), register.enter(version)) })
     total = Work { steps: total.steps + work.steps, bytes: total.bytes + work.bytes }
   }

@@ -28,8 +28,8 @@ fn fill_and_drain(size: Size) -> Int {
 fn turn_over(take queue: Queue<Int>) -> Int {
   var sum = 0
   for item in 0..calls / 2 {
-    (oldest, rest) = queue.push(item).pop() else panic("an item was just pushed")
-    sum += oldest.value
+    (first, rest) = queue.push(item).pop() else panic("an item was just pushed")
+    sum += first.value
     queue = rest
   }
 
@@ -39,8 +39,8 @@ fn turn_over(take queue: Queue<Int>) -> Int {
 fn reuse(queue: Queue<Int>) -> Int {
   var sum = 0
   for item in 0..calls / 2 {
-    (oldest, rest) = queue.pop() else panic("the queue is empty")
-    sum += oldest.value + rest.size + queue.push(item).size
+    (first, rest) = queue.pop() else panic("the queue is empty")
+    sum += first.value + rest.size + queue.push(item).size
   }
 
   sum

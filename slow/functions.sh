@@ -65,8 +65,8 @@ fn queue_events() {
 
 fn make_other_calls() {
   effects = Queue.of([Effect { apply: plus_three }, Effect { apply: halved }])
-  oldest = effects.peek() else panic("an item was lost")
-  Console.print("{oldest.apply(100)} {effects.to_list().size} {effects.is_empty()}")
+  first = effects.peek() else panic("an item was lost")
+  Console.print("{first.apply(100)} {effects.to_list().size} {effects.is_empty()}")
 }
 
 fn effect_score(effect: Effect) -> Int { effect.apply(100) }

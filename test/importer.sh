@@ -29,7 +29,7 @@ fn with_first(notes: Queue<Note>, take note: Note) -> Queue<Note> {
   notes.push_front(note)
 }
 
-fn without_oldest(notes: Queue<Note>) -> Queue<Note>? {
+fn without_first(notes: Queue<Note>) -> Queue<Note>? {
   claim if result is some(rest) { identical(rest.items(), notes.items()[1..]) }
   claim never panics
 
@@ -93,7 +93,7 @@ fn main() {
   Console.print("{alone_at_front(group)} {alone_at_front(()).size}")
 
   notes = with_note(with_note(Queue.new(), Note { pitch: 440.0 }), Note { pitch: 220.0 })
-  Console.print("{listed(notes).size} {without_oldest(notes)?.size else 0} {last_pitch(notes)}")
+  Console.print("{listed(notes).size} {without_first(notes)?.size else 0} {last_pitch(notes)}")
 
   Console.print("{with_first(notes, Note { pitch: 55.0 }).peek()?.pitch else 0.0}")
 

@@ -25,8 +25,8 @@ fn check_fold(queue: Queue<Int>, first: Int, size: Size) {
 
 fn check_reuse(queue: Queue<Int>) {
   for item in 0..reuses {
-    (oldest, rest) = queue.push(item).pop() else panic("an item was just pushed")
-    check(oldest.value == 0 and rest.peek() == 1, "a reused version gives the same answer")
+    (first, rest) = queue.push(item).pop() else panic("an item was just pushed")
+    check(first.value == 0 and rest.peek() == 1, "a reused version gives the same answer")
   }
 }
 
