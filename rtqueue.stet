@@ -6,11 +6,12 @@
 pub module
 
 import ./chunk { Chunk, Pile, most_batches }
+import ./chunk_queue { ChunkQueue }
 import ./folding { Outcome, appends, fold_collects, fold_lends, fold_of_joined, lends, list_fold }
-import ./hood_melville { LinkedQueue, most_items }
+import ./hood_melville { most_items }
 import ./register
 import ./scored
-import ./tray { Batch, Item, Tray, batch_items, batch_size, tray_after_first }
+import ./tray { Item, Tray, batch_size, tray_after_first }
 
 // A queue that also gives a fingerprint of its items.
 pub type ScoredQueue<T: Owned> = scored.ScoredQueue<T>
@@ -19,8 +20,9 @@ pub type ScoredQueue<T: Owned> = scored.ScoredQueue<T>
 pub type Register<T: Owned + Equal> = register.Register<T>
 
 // A program with any claim proves the types' claims and each `proved require` again, for its own
-// items. The prover can't compare lists of some items, such as functions. So here and in chunk.stet
-// those only count, and a function claims its count apart from its items. test/counts.sh checks it.
+// items. The prover can't compare lists of some items, such as functions. So in every module that
+// holds items, those only count, and a function claims its count apart from its items.
+// test/counts.sh checks it.
 pub type Queue<T: Owned> { parts: Parts<T>, pub readonly size: Size }
   claim @size == @parts.count()
   claim @parts.is_settled()
@@ -28,8 +30,8 @@ pub type Queue<T: Owned> { parts: Parts<T>, pub readonly size: Size }
 // A rotation costs far more than the rest of a call, so it moves whole chunks of items, and few
 // calls have to advance it. An item passes through these parts from right to left:
 //
-//     front           chunks.first      chunks.waiting   pile                  back
-//     is popped from  gives up a batch  rotates          fills up to a chunk   fills up to a batch
+//     front           chunks                       pile                  back
+//     is popped from  rotate, and give up a batch  fills up to a chunk   fills up to a batch
 //
 // In a short queue, the pile becomes the first chunk before it's full. With no chunks the pile is
 // empty, and once the front is too, items are popped from the back. An item that's pushed at the
@@ -37,10 +39,7 @@ pub type Queue<T: Owned> { parts: Parts<T>, pub readonly size: Size }
 //
 // No part keeps an item that has been popped, even for a moment. That item might hold an earlier
 // version, which would keep another, and so on without limit.
-type Parts<T: Owned> { front: Tray<T>, chunks: Frozen<Chunks<T>>?, pile: Pile<T>, back: Tray<T> }
-
-// These share a Frozen so that copying a version raises one count for all of them.
-type Chunks<T: Owned> { first: Frozen<Chunk<T>>, waiting: LinkedQueue<Chunk<T>> }
+type Parts<T: Owned> { front: Tray<T>, chunks: ChunkQueue<T>, pile: Pile<T>, back: Tray<T> }
 
 // The plain list that a version stands for, front first. The claims are written in terms of it.
 pub spec fn Queue.items(self) -> [T] {
@@ -67,7 +66,10 @@ pub fn Queue.new() -> Queue<T> {
   claim terminates
   claim never panics
 
-  Queue { parts: Parts { front: :empty, chunks: none, pile: Pile.new(), back: :empty }, size: 0 }
+  Queue {
+    parts: Parts { front: :empty, chunks: ChunkQueue.new(), pile: Pile.new(), back: :empty },
+    size: 0,
+  }
 }
 
 // A queue of these items, whose first is at the front.
@@ -115,7 +117,7 @@ pub inline fn Queue.push(take self, take item: T) -> Queue<T> {
   @size += 1
   if @parts.back.add_last(Frozen.of(item)) is some(batch) {
     @parts.pile.add_last(batch)
-    if @parts.pile.batch_count == most_batches or @parts.chunks is none {
+    if @parts.pile.batch_count == most_batches or @parts.chunks.is_empty() {
       @parts = @parts.with_pile_as_chunk()
     }
   }
@@ -132,9 +134,7 @@ pub fn Queue.push_front(take self, take item: T) -> Queue<T> {
 
   if @size >= most_items { out_of_memory() }
   @size += 1
-  if @parts.front.add_first(Frozen.of(item)) is some(batch) {
-    @parts = @parts.with_first_batch(batch)
-  }
+  if @parts.front.add_first(Frozen.of(item)) is some(batch) { @parts.chunks.add_first_batch(batch) }
 
   self
 }
@@ -178,9 +178,9 @@ pub fn Queue.fold<T: Owned, A, E>(self, take initial: A, combine: fn(take A, T) 
 
   claim terminates
 
-  // The items are five lists end to end, and each is folded from where the last left off.
+  // The items are four lists end to end, and each is folded from where the last left off.
   spec front = @parts.front.items()
-  spec chunked = @parts.chunked_items()
+  spec chunked = @parts.chunks.items()
   spec piled = @parts.pile.items()
   proof {
     fold_of_joined(front, chunked, start, combine)
@@ -189,17 +189,7 @@ pub fn Queue.fold<T: Owned, A, E>(self, take initial: A, combine: fn(take A, T) 
   }
 
   var folded = @parts.front.fold(initial, combine)
-  if @parts.chunks is some(chunks) {
-    proof fold_of_joined(
-      chunks.first.items(),
-      joined(chunks.waiting.items()),
-      :so_far(folded),
-      combine,
-    )
-    folded = chunks.first.fold(folded, combine)
-    folded = fold_chunks(chunks.waiting, folded, combine)
-  }
-
+  folded = @parts.chunks.fold(folded, combine)
   folded = @parts.pile.fold(folded, combine)
   @parts.back.fold(folded, combine)
 }
@@ -266,39 +256,6 @@ inline fn Queue.lent(self, lend: fn(take List<read T>, T) -> List<read T>) -> Li
   @fold(list, lend)
 }
 
-// Folds the items of the chunks that are waiting, from the front.
-inline fn fold_chunks<T: Owned, A, E>(
-  waiting: LinkedQueue<Chunk<T>>,
-  take initial: A,
-  combine: fn(take A, T) -> A fails E,
-) -> A fails E {
-  spec start = Outcome<A, E>.so_far(old initial)
-  spec chunks = waiting.items()
-  claim if succeeds {
-    identical(list_fold(joined(chunks), start, combine), :so_far(result))
-  }
-
-  claim if fails problem {
-    identical(list_fold(joined(chunks), start, combine), :stopped(problem))
-  }
-
-  var folded = initial
-  for at, chunk in waiting.in_order() {
-    invariant identical(list_fold(joined(chunks[..at]), start, combine), :so_far(folded))
-
-    proof {
-      prove identical(joined(chunks[..at + 1]), joined(chunks[..at]) + chunk.items())
-      prove identical(joined(chunks), joined(chunks[..at + 1]) + joined(chunks[at + 1..]))
-      fold_of_joined(joined(chunks[..at]), chunk.items(), start, combine)
-      fold_of_joined(joined(chunks[..at + 1]), joined(chunks[at + 1..]), start, combine)
-    }
-
-    folded = chunk.fold(folded, combine)
-  }
-
-  folded
-}
-
 inline fn Parts.first_item(self) -> read Item<T>? {
   proved require @is_settled()
   claim (result is none) == (@count() == 0)
@@ -309,50 +266,19 @@ inline fn Parts.first_item(self) -> read Item<T>? {
   }
 
   if @front.first() is some(item) { return item }
-  if @chunks is some(chunks) { return chunks.first.first_batch()[batch_size - 1] }
+  if @chunks.first_batch() is some(batch) { return batch[batch_size - 1] }
 
   @back.first()
 }
 
-// The next three take their Parts by value, since editing it in place made a search 5% slower.
+// The next two take their Parts by value, since editing it in place made a search 5% slower.
 
 fn Parts.with_pile_as_chunk(take self) -> Parts<T> {
   proved require @pile.batch_count > 0
   claim result.count() == (old self).count() and result.is_settled()
   claim identical(result.items(), (old self).items())
 
-  chunk = Chunk.of(replace(edit @pile, Pile.new()))
-  if @chunks.take() is some(chunks) {
-    Chunks { first, waiting } = chunks.into_owned()
-    @chunks = Frozen.of(Chunks { first, waiting: waiting.push(chunk) })
-  } else {
-    @chunks = Frozen.of(Chunks { first: Frozen.of(chunk), waiting: LinkedQueue.new() })
-  }
-
-  self
-}
-
-// Puts a batch ahead of the chunks. If the first one has no room, it goes back to wait.
-fn Parts.with_first_batch(take self, take batch: Batch<T>) -> Parts<T> {
-  proved require @is_settled() and @front.count() == 0
-  claim result.count() == (old self).count() + batch_size and result.is_settled()
-  claim identical(result.items(), batch_items(old batch) + (old self).items())
-
-  chunks = @chunks.take() else {
-    @chunks =
-      Frozen.of(Chunks { first: Frozen.of(Chunk.of_batch(batch)), waiting: LinkedQueue.new() })
-    return self
-  }
-
-  var Chunks { first, waiting } = chunks.into_owned()
-  if first.batch_count() < most_batches {
-    first.edit_value(chunk => chunk.add_first_batch(batch))
-  } else {
-    waiting = waiting.push_front(first)
-    first = Frozen.of(Chunk.of_batch(batch))
-  }
-
-  @chunks = Frozen.of(Chunks { first, waiting })
+  @chunks.add_last(Chunk.of(replace(edit @pile, Pile.new())))
   self
 }
 
@@ -362,61 +288,29 @@ fn Parts.with_front_refilled(take self) -> Parts<T> {
   claim result.count() == (old self).count() - 1 and result.is_settled()
   claim identical(result.items(), (old self).items()[1..])
 
-  var chunks = @chunks.take() else {
+  batch = @chunks.first_batch() else {
     @back.remove_first()
     return self
   }
 
-  @front = tray_after_first(chunks.first.first_batch())
-  if chunks.first.batch_count() > 1 {
-    chunks.edit_value(edited => edited.first.edit_value(chunk => chunk.remove_first_batch()))
-    @chunks = chunks
-  } else if chunks.into_owned().waiting.pop() is some((first, waiting)) {
-    @chunks = Frozen.of(Chunks { first, waiting })
-  } else if @pile.batch_count > 0 {
-    return @with_pile_as_chunk()
-  }
-
+  @front = tray_after_first(batch)
+  @chunks.remove_first_batch()
+  if @chunks.is_empty() and @pile.batch_count > 0 { return @with_pile_as_chunk() }
   self
 }
 
 spec fn Parts.items(self) -> [T] {
   claim result.size == @count()
 
-  @front.items() + @chunked_items() + @pile.items() + @back.items()
-}
-
-spec fn Parts.chunked_items(self) -> [T] {
-  chunks = @chunks else return []
-  chunks.first.items() + joined(chunks.waiting.items())
-}
-
-spec fn joined<T: Owned>(chunks: [Chunk<T>]) -> [T] {
-  claim result.size == total_count(chunks) by { counts_add_up(chunks) }
-
-  chunks.flat_map(chunk => chunk.items())
-}
-
-proof fn counts_add_up<T: Owned>(chunks: [Chunk<T>]) {
-  claim chunks.flat_map(chunk => chunk.items()).size == total_count(chunks)
-
-  if chunks.size > 0 { counts_add_up(chunks[..chunks.size - 1]) }
+  @front.items() + @chunks.items() + @pile.items() + @back.items()
 }
 
 // How many items there are, worked out without looking at any.
 spec fn Parts.count(self) -> Int {
-  unchunked = @front.count() + @pile.batch_count * batch_size + @back.count()
-  chunks = @chunks else return unchunked
-  unchunked + chunks.first.count() + total_count(chunks.waiting.items())
-}
-
-spec fn total_count<T: Owned>(chunks: [Chunk<T>]) -> Int {
-  claim result >= chunks.size  // No chunk is empty.
-
-  chunks.sum(chunk => chunk.count())
+  @front.count() + @chunks.count() + @pile.batch_count * batch_size + @back.count()
 }
 
 // Whether the first item is where `first_item` looks for it, and the pile has room.
 spec fn Parts.is_settled(self) -> Bool {
-  if @chunks is none { @pile.batch_count == 0 } else { @pile.batch_count < most_batches }
+  if @chunks.count() == 0 { @pile.batch_count == 0 } else { @pile.batch_count < most_batches }
 }

@@ -39,7 +39,7 @@ fn Version.expect_agreement(self) {
   // An empty queue keeps no items alive.
   if @queue.is_empty() {
     Parts { front, chunks, pile, back } = @queue.parts
-    expect front is :empty and chunks is none and pile.batches().is_empty() and back is :empty
+    expect front is :empty and chunks.is_empty() and pile.batches().is_empty() and back is :empty
   }
 }
 
