@@ -2,16 +2,16 @@
 //
 // Pushing or popping returns a new version, and leaves the old one usable. Both take constant time
 // in the worst case, however often a version is reused, and so does copying a version.
+//
+// These are the public calls. parts.stet says how a version holds its items.
 
 pub module
 
-import ./chunk { Chunk, Pile, most_batches }
-import ./chunk_queue { ChunkQueue }
-import ./folding { Outcome, appends, fold_collects, fold_lends, fold_of_joined, lends, list_fold }
+import ./folding { Outcome, appends, fold_collects, fold_lends, lends, list_fold }
 import ./hood_melville { most_items }
+import ./parts { Parts, does_bounded_work }
 import ./register
 import ./scored
-import ./tray { Item, Tray, batch_size, tray_after_first }
 
 // A queue that also gives a fingerprint of its items.
 pub type ScoredQueue<T: Owned> = scored.ScoredQueue<T>
@@ -27,37 +27,11 @@ pub type Queue<T: Owned> { parts: Parts<T>, pub readonly size: Size }
   claim @size == @parts.count()
   claim @parts.is_settled()
 
-// A rotation costs far more than the rest of a call, so it moves whole chunks of items, and few
-// calls have to advance it. An item passes through these parts from right to left:
-//
-//     front           chunks                       pile                  back
-//     is popped from  rotate, and give up a batch  fills up to a chunk   fills up to a batch
-//
-// In a short queue, the pile becomes the first chunk before it's full. With no chunks the pile is
-// empty, and once the front is too, items are popped from the back. An item that's pushed at the
-// front goes the other way, into the front, and from there into the first chunk.
-//
-// No part keeps an item that has been popped, even for a moment. That item might hold an earlier
-// version, which would keep another, and so on without limit.
-type Parts<T: Owned> { front: Tray<T>, chunks: ChunkQueue<T>, pile: Pile<T>, back: Tray<T> }
-
 // The plain list that a version stands for, front first. The claims are written in terms of it.
 pub spec fn Queue.items(self) -> [T] {
   claim result.size == @size
 
   @parts.items()
-}
-
-// A call makes or edits at most one chunk, and advances the rotation by one call's worth. It walks
-// nothing but that chunk's batches. This only counts calls of the functions that it names, so
-// work.tests counts every step.
-internal spec fn does_bounded_work() -> Bool {
-  chunks_made = Chunk.of.calls.size + Chunk.of_batch.calls.size
-  chunks_edited = Chunk.add_first_batch.calls.size + Chunk.remove_first_batch.calls.size
-  chunks_made + chunks_edited <= 1
-    and hood_melville.changes_few_cells()
-    and Pile.batches never called
-    and Chunk.fold never called
 }
 
 // An empty queue.
@@ -66,10 +40,7 @@ pub fn Queue.new() -> Queue<T> {
   claim terminates
   claim never panics
 
-  Queue {
-    parts: Parts { front: :empty, chunks: ChunkQueue.new(), pile: Pile.new(), back: :empty },
-    size: 0,
-  }
+  Queue { parts: Parts.new(), size: 0 }
 }
 
 // A queue of these items, whose first is at the front.
@@ -102,7 +73,7 @@ pub inline fn Queue.peek(self) -> read T? {
   claim never panics
   claim never allocates
 
-  (try @parts.first_item()).value
+  (try @parts.first()).value
 }
 
 // Returns a version that has `item` at the back. A caller that goes on using the old version keeps
@@ -115,13 +86,7 @@ pub inline fn Queue.push(take self, take item: T) -> Queue<T> {
 
   if @size >= most_items { out_of_memory() }
   @size += 1
-  if @parts.back.add_last(Frozen.of(item)) is some(batch) {
-    @parts.pile.add_last(batch)
-    if @parts.pile.batch_count == most_batches or @parts.chunks.is_empty() {
-      @parts = @parts.with_pile_as_chunk()
-    }
-  }
-
+  @parts.add_last(Frozen.of(item))
   self
 }
 
@@ -134,8 +99,7 @@ pub fn Queue.push_front(take self, take item: T) -> Queue<T> {
 
   if @size >= most_items { out_of_memory() }
   @size += 1
-  if @parts.front.add_first(Frozen.of(item)) is some(batch) { @parts.chunks.add_first_batch(batch) }
-
+  @parts.add_first(Frozen.of(item))
   self
 }
 
@@ -152,14 +116,9 @@ pub inline fn Queue.pop(take self) -> (Frozen<T>, Queue<T>)? {
   claim terminates
   claim never panics
 
-  item: Frozen<T> = try @parts.first_item()
+  item: Frozen<T> = try @parts.first()
   @size -= 1
-  if @parts.front is :empty {
-    @parts = @parts.with_front_refilled()
-  } else {
-    @parts.front.remove_first()
-  }
-
+  @parts.remove_first()
   (item, self)
 }
 
@@ -178,20 +137,7 @@ pub fn Queue.fold<T: Owned, A, E>(self, take initial: A, combine: fn(take A, T) 
 
   claim terminates
 
-  // The items are four lists end to end, and each is folded from where the last left off.
-  spec front = @parts.front.items()
-  spec chunked = @parts.chunks.items()
-  spec piled = @parts.pile.items()
-  proof {
-    fold_of_joined(front, chunked, start, combine)
-    fold_of_joined(front + chunked, piled, start, combine)  // This adds the pile.
-    fold_of_joined(front + chunked + piled, @parts.back.items(), start, combine)
-  }
-
-  var folded = @parts.front.fold(initial, combine)
-  folded = @parts.chunks.fold(folded, combine)
-  folded = @parts.pile.fold(folded, combine)
-  @parts.back.fold(folded, combine)
+  @parts.fold(initial, combine)
 }
 
 // A copy of each item, from the front.
@@ -254,63 +200,4 @@ inline fn Queue.lent(self, lend: fn(take List<read T>, T) -> List<read T>) -> Li
   var list = List<read T>()
   list.reserve_exact(@size)
   @fold(list, lend)
-}
-
-inline fn Parts.first_item(self) -> read Item<T>? {
-  proved require @is_settled()
-  claim (result is none) == (@count() == 0)
-  claim if result is some(item) {
-    identical(@items().first(), some(item.value))
-  } else {
-    @items().size == 0
-  }
-
-  if @front.first() is some(item) { return item }
-  if @chunks.first_batch() is some(batch) { return batch[batch_size - 1] }
-
-  @back.first()
-}
-
-// The next two take their Parts by value, since editing it in place made a search 5% slower.
-
-fn Parts.with_pile_as_chunk(take self) -> Parts<T> {
-  proved require @pile.batch_count > 0
-  claim result.count() == (old self).count() and result.is_settled()
-  claim identical(result.items(), (old self).items())
-
-  @chunks.add_last(Chunk.of(replace(edit @pile, Pile.new())))
-  self
-}
-
-// Removes an item when the front is empty. If it's in a batch, the others there become the front.
-fn Parts.with_front_refilled(take self) -> Parts<T> {
-  proved require @is_settled() and @front.count() == 0 and @count() > 0
-  claim result.count() == (old self).count() - 1 and result.is_settled()
-  claim identical(result.items(), (old self).items()[1..])
-
-  batch = @chunks.first_batch() else {
-    @back.remove_first()
-    return self
-  }
-
-  @front = tray_after_first(batch)
-  @chunks.remove_first_batch()
-  if @chunks.is_empty() and @pile.batch_count > 0 { return @with_pile_as_chunk() }
-  self
-}
-
-spec fn Parts.items(self) -> [T] {
-  claim result.size == @count()
-
-  @front.items() + @chunks.items() + @pile.items() + @back.items()
-}
-
-// How many items there are, worked out without looking at any.
-spec fn Parts.count(self) -> Int {
-  @front.count() + @chunks.count() + @pile.batch_count * batch_size + @back.count()
-}
-
-// Whether the first item is where `first_item` looks for it, and the pile has room.
-spec fn Parts.is_settled(self) -> Bool {
-  if @chunks.count() == 0 { @pile.batch_count == 0 } else { @pile.batch_count < most_batches }
 }

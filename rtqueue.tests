@@ -1,3 +1,6 @@
+import ./chunk { most_batches }
+import ./tray { batch_size }
+
 // A queue, beside the plain list that it should behave like.
 type Version { queue: Queue<Int>, model: List<Int> }
 
@@ -37,10 +40,7 @@ fn Version.expect_agreement(self) {
   expect seen == @model
 
   // An empty queue keeps no items alive.
-  if @queue.is_empty() {
-    Parts { front, chunks, pile, back } = @queue.parts
-    expect front is :empty and chunks.is_empty() and pile.batches().is_empty() and back is :empty
-  }
+  if @queue.is_empty() { expect @queue.parts == Parts.new() }
 }
 
 fn drained(take queue: Queue<Int>) -> List<Int> {

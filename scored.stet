@@ -2,7 +2,8 @@
 // plain queues don't pay for one.
 import ./fingerprint { Fingerprint, follows_pop, follows_push, follows_push_front, value_of }
 import ./folding { Outcome, list_fold }
-import ./rtqueue { Queue, does_bounded_work, lists_match }
+import ./parts { does_bounded_work }
+import ./rtqueue { Queue, lists_match }
 
 pub type ScoredQueue<T: Owned> {
   internal readonly queue: Queue<T>,
