@@ -14,7 +14,8 @@ internal type Pile<T: Owned> { last: Frozen<Link<T>>?, internal readonly batch_c
   claim @batch_count == link_count(@last)
   claim @batch_count <= most_batches
 
-// Its batches run from back to front.
+// Its batches run from back to front, because they come and go at the front, and a List is only
+// quick to change at its end.
 internal type Chunk<T: Owned> { batches: List<Frozen<Batch<T>>> }
   claim 1 <= @batches.size <= most_batches
 

@@ -14,7 +14,7 @@ fn pile_of(batch_count: Int) -> Pile<Int> {
 
 test "a pile lends its batches from the back" {
   expect pile_of(0).batches().is_empty()
-  expect pile_of(3).batches().map(batch => batch[0].value) == [23, 15, 7]
+  expect pile_of(3).batches().map(batch => batch[0].value) == [16, 8, 0]
 }
 
 fn listed(chunk: Chunk<Int>) -> List<Int> { chunk.fold(List<Int>(), (list, item) => list + [item]) }
@@ -26,7 +26,7 @@ test "a chunk has its pile's items, and gives them up a batch at a time" {
     if removed > 0 { chunk.remove_first_batch() }
     first = removed * batch_size
     expect chunk.batch_count() == batch_count - removed
-    expect chunk.first_batch().map(item => item.value - first) == [7, 6, 5, 4, 3, 2, 1, 0]
+    expect chunk.first_batch().map(item => item.value - first) == [0, 1, 2, 3, 4, 5, 6, 7]
     expect listed(chunk) == List.filled_by(batch_count * batch_size - first, i => first + i)
   }
 }

@@ -67,7 +67,7 @@ internal inline fn Parts.first(self) -> read Item<T>? {
   }
 
   if @front.first() is some(item) { return item }
-  if @chunks.first_batch() is some(batch) { return batch[batch_size - 1] }
+  if @chunks.first_batch() is some(batch) { return batch[0] }
 
   @back.first()
 }

@@ -11,10 +11,9 @@ internal type Item<T: Owned> = Frozen<T>
 // The item that doesn't fit in a tray makes a batch with those that did.
 internal const batch_size = 8
 
-// Its items run from back to front.
+// A batch and a tray both list their items from the front.
 internal type Batch<T: Owned> = [Item<T>; batch_size]
 
-// Its items run from front to back.
 internal type Tray<T: Owned> =
   | empty
   | one(Item<T>)
@@ -57,12 +56,10 @@ internal spec fn Tray.items(self) -> [T] {
 // The list that a batch stands for, from the front.
 internal spec fn batch_items<T: Owned>(batch: Batch<T>) -> [T] {
   claim result.size == batch_size
-  claim every from_back in 0..batch_size {
-    identical(result[batch_size - 1 - from_back], batch[from_back].value)
-  }
+  claim every at in 0..batch_size { identical(result[at], batch[at].value) }
 
-  // With `map` and `reversed`, an importer's proofs fail for some item types (test/importer.sh).
-  [h, g, f, e, d, c, b, a] = batch
+  // With `map`, an importer's proofs fail for some item types (test/importer.sh).
+  [a, b, c, d, e, f, g, h] = batch
   [a.value, b.value, c.value, d.value, e.value, f.value, g.value, h.value]
 }
 
@@ -77,9 +74,9 @@ internal inline fn fold_batch<T: Owned, A, E>(
   claim if fails problem { identical(expected, :stopped(problem)) }
 
   var folded = initial
-  for at, item in reverse batch {
+  for at, item in batch {
     invariant identical(
-      list_fold(batch_items(batch)[..batch_size - at], :so_far(old initial), combine),
+      list_fold(batch_items(batch)[..at], :so_far(old initial), combine),
       :so_far(folded),
     )
 
@@ -107,7 +104,7 @@ internal inline fn Tray.add_last(edit self, take item: Item<T>) -> Batch<T>? {
     :four(a, b, c, d) => :five(a, b, c, d, item)
     :five(a, b, c, d, e) => :six(a, b, c, d, e, item)
     :six(a, b, c, d, e, f) => :seven(a, b, c, d, e, f, item)
-    :seven(a, b, c, d, e, f, g) => return [item, g, f, e, d, c, b, a]
+    :seven(a, b, c, d, e, f, g) => return [a, b, c, d, e, f, g, item]
   }
 
   none
@@ -131,7 +128,7 @@ internal fn Tray.add_first(edit self, take item: Item<T>) -> Batch<T>? {
     :four(a, b, c, d) => :five(item, a, b, c, d)
     :five(a, b, c, d, e) => :six(item, a, b, c, d, e)
     :six(a, b, c, d, e, f) => :seven(item, a, b, c, d, e, f)
-    :seven(a, b, c, d, e, f, g) => return [g, f, e, d, c, b, a, item]
+    :seven(a, b, c, d, e, f, g) => return [item, a, b, c, d, e, f, g]
   }
 
   none
@@ -142,7 +139,7 @@ internal fn tray_after_first<T: Owned>(batch: Batch<T>) -> Tray<T> {
   claim identical(result.items(), batch_items(batch)[1..])
   claim result.count() == batch_size - 1
 
-  [h, g, f, e, d, c, b, _] = batch
+  [_, b, c, d, e, f, g, h] = batch
   :seven(b, c, d, e, f, g, h)
 }
 

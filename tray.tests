@@ -19,7 +19,7 @@ test "items leave a tray from the front" {
 test "the item that doesn't fit makes a batch" {
   var tray = tray_of(7)
   batch = try tray.add_last(Frozen.of(7))
-  expect batch.map(item => item.value) == [7, 6, 5, 4, 3, 2, 1, 0]
+  expect batch.map(item => item.value) == [0, 1, 2, 3, 4, 5, 6, 7]
   expect tray is :empty
 }
 
@@ -28,7 +28,7 @@ test "so does one that's added ahead of the others" {
   for item in reverse 1..batch_size { expect tray.add_first(Frozen.of(item)) is none }
   full = tray
   batch = try tray.add_first(Frozen.of(0))
-  expect batch.map(item => item.value) == [7, 6, 5, 4, 3, 2, 1, 0]
+  expect batch.map(item => item.value) == [0, 1, 2, 3, 4, 5, 6, 7]
   expect tray is :empty and tray_after_first(batch) == full
 }
 
