@@ -33,50 +33,26 @@ internal proof fn fold_of_joined<T: Owned, A, E>(
   )
 }
 
-// Whether this function adds its item to the end of the list.
-internal spec fn appends<T: Owned + Copy, E>(
-  append: fn(take List<T>, T) -> List<T> fails E,
-) -> Bool {
-  every list: List<T> {
+// A fold that adds each item to the end of a list gives the items. The list may hold copies or
+// borrows, so `items_of` says which items it stands for.
+internal proof fn fold_collects<T: Owned, A, E>(
+  items: [T],
+  empty: A,
+  append: fn(take A, T) -> A fails E,
+  items_of: fn(A) -> [T],
+) {
+  require items_of(empty).size == 0
+  require every list: A {
     every item: T {
-      if append(list, item) returns longer { identical(longer, list + [item]) }
+      if append(list, item) returns longer { identical(items_of(longer), items_of(list) + [item]) }
     }
   }
-}
 
-// A fold that appends each item to an empty list gives the items.
-internal proof fn fold_collects<T: Owned + Copy, E>(
-  items: [T],
-  append: fn(take List<T>, T) -> List<T> fails E,
-) {
-  require appends(append)
-  claim if list_fold(items, Outcome<List<T>, E>.so_far([]), append) is :so_far(list) {
-    identical(list, items)
+  claim if list_fold(items, Outcome<A, E>.so_far(empty), append) is :so_far(list) {
+    identical(items_of(list), items)
   }
 
-  if items.size > 0 { fold_collects(items[..items.size - 1], append) }
-}
-
-// The next two say the same of a list of borrows, whose items needn't be copyable.
-
-internal spec fn lends<T: Owned, E>(
-  lend: fn(take List<read T>, T) -> List<read T> fails E,
-) -> Bool {
-  every list: List<read T> {
-    every item: T {
-      if lend(list, item) returns longer { identical(longer, list + [item]) }
-    }
+  if items.size > 0 {
+    fold_collects(items[..items.size - 1], empty, append, items_of)
   }
-}
-
-internal proof fn fold_lends<T: Owned, E>(
-  items: [T],
-  lend: fn(take List<read T>, T) -> List<read T> fails E,
-) {
-  require lends(lend)
-  claim if list_fold(items, Outcome<List<read T>, E>.so_far([]), lend) is :so_far(list) {
-    identical(list, items)
-  }
-
-  if items.size > 0 { fold_lends(items[..items.size - 1], lend) }
 }

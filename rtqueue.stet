@@ -7,7 +7,7 @@
 
 pub module
 
-import ./folding { Outcome, appends, fold_collects, fold_lends, lends, list_fold }
+import ./folding { Outcome, fold_collects, list_fold }
 import ./hood_melville { most_items }
 import ./parts { Parts, does_bounded_work }
 import ./register
@@ -146,21 +146,8 @@ pub fn Queue.to_list<T: Owned + Copy>(self) -> List<T> {
   claim terminates
   claim never panics
 
-  @collected((take list, item) => {
-    list.push(item)
-    list
-  })
-}
-
-// This takes the closure as a parameter so that the lemma and the fold can name the same one.
-inline fn Queue.collected<T: Owned + Copy>(
-  self,
-  append: fn(take List<T>, T) -> List<T>,
-) -> List<T> {
-  claim if appends(append) { identical(result, @items()) }
-
-  proof if appends(append) { fold_collects(@items(), append) }
-  @fold(List<T>(), append)
+  proof fold_collects(@items(), List<T>(), with_copy<T>, list => list)
+  @fold(List<T>(), with_copy<T>)
 }
 
 // Equal versions may be at different stages of a rotation, so their parts can't be compared.
@@ -186,18 +173,18 @@ internal fn Queue.in_order(self) -> List<read T> {
   claim terminates
   claim never panics
 
-  @lent((take list, item) => {
-    list.push(item)
-    list
-  })
+  var borrows = List<read T>()
+  borrows.reserve_exact(@size)
+  proof fold_collects(@items(), borrows, with_borrow<T>, list => list)
+  @fold(borrows, with_borrow<T>)
 }
 
-// This is `collected` for borrows.
-inline fn Queue.lent(self, lend: fn(take List<read T>, T) -> List<read T>) -> List<read T> {
-  claim if lends(lend) { identical(result, @items()) }
+inline fn with_copy<T: Owned + Copy>(take list: List<T>, item: T) -> List<T> {
+  list.push(item)
+  list
+}
 
-  proof if lends(lend) { fold_lends(@items(), lend) }
-  var list = List<read T>()
-  list.reserve_exact(@size)
-  @fold(list, lend)
+inline fn with_borrow<T: Owned>(take list: List<read T>, item: T) -> List<read T> {
+  list.push(item)
+  list
 }
