@@ -48,13 +48,35 @@ spec fn batched_items<T: Owned>(batches: [Frozen<Batch<T>>]) -> [T] {
   batched_items(batches[1..]) + batch_items(batches[0])
 }
 
-// This splits the items where a fold has got to.
+// The batches from `at` on hold the first of the items.
 proof fn batches_split<T: Owned>(batches: [Frozen<Batch<T>>], at: Int) {
   require 0 <= at <= batches.size
   claim identical(
     batched_items(batches),
     batched_items(batches[at..]) + batched_items(batches[..at]),
   )
+}
+
+// A fold takes the batch at `at` after those that follow it in the list, and then takes the rest.
+proof fn fold_reaches_batch<T: Owned, A, E>(
+  batches: [Frozen<Batch<T>>],
+  at: Int,
+  start: Outcome<A, E>,
+  combine: fn(take A, T) -> A fails E,
+) {
+  require 0 <= at < batches.size
+
+  spec before = list_fold(batched_items(batches[at + 1..]), start, combine)
+  spec after = list_fold(batched_items(batches[at..]), start, combine)
+  claim identical(after, list_fold(batch_items(batches[at]), before, combine))
+  claim identical(
+    list_fold(batched_items(batches), start, combine),
+    list_fold(batched_items(batches[..at]), after, combine),
+  )
+
+  batches_split(batches, at)
+  fold_of_joined(batched_items(batches[at + 1..]), batch_items(batches[at]), start, combine)
+  fold_of_joined(batched_items(batches[at..]), batched_items(batches[..at]), start, combine)
 }
 
 internal fn Pile.new() -> Pile<T> { Pile { last: none, batch_count: 0 } }
@@ -87,7 +109,8 @@ internal fn Pile.batches(self) -> List<read Frozen<Batch<T>>> {
   }
 }
 
-// Folds a pile's items, from the front.
+// Folds a pile's items, from the front. It can't hand them to `Chunk.fold`, or its list to a loop
+// that both share: a fold's result may borrow, so Stet won't let it outlive a temporary argument.
 internal inline fn Pile.fold<T: Owned, A, E>(
   self,
   take initial: A,
@@ -107,18 +130,15 @@ internal inline fn Pile.fold<T: Owned, A, E>(
   for at, batch in reverse batches {
     invariant identical(list_fold(batched_items(batches[at..]), start, combine), :so_far(folded))
 
-    proof {
-      batches_split(batches, at)
-      fold_of_joined(batched_items(batches[at + 1..]), batch_items(batch), start, combine)
-      fold_of_joined(batched_items(batches[at..]), batched_items(batches[..at]), start, combine)
-    }
-
+    proof fold_reaches_batch(batches, at, start, combine)
     folded = fold_batch(batch, folded, combine)
   }
 
   folded
 }
 
+// This walks the pile as `Pile.batches` does, but keeps each batch. Copying them from that list
+// would add an allocation, and a tenth more work, to the slowest push.
 internal fn Chunk.of(pile: Pile<T>) -> Chunk<T> {
   proved require pile.batch_count > 0
   claim result.count() == pile.batch_count * batch_size
@@ -197,12 +217,7 @@ internal fn Chunk.fold<T: Owned, A, E>(
   for at, batch in reverse @batches {
     invariant identical(list_fold(batched_items(@batches[at..]), start, combine), :so_far(folded))
 
-    proof {
-      batches_split(@batches, at)
-      fold_of_joined(batched_items(@batches[at + 1..]), batch_items(batch), start, combine)
-      fold_of_joined(batched_items(@batches[at..]), batched_items(@batches[..at]), start, combine)
-    }
-
+    proof fold_reaches_batch(@batches, at, start, combine)
     folded = fold_batch(batch, folded, combine)
   }
 
