@@ -33,12 +33,6 @@ internal fn Stack.is_empty(self) -> Bool {
   @top is none
 }
 
-internal fn Stack.peek(self) -> read T? {
-  claim identical(result, @items().first())
-
-  (try @top).item.value
-}
-
 internal fn Stack.push(edit self, take item: Frozen<T>) {
   claim identical(@items(), [(old item).value] + (old self).items())
 

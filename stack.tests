@@ -13,7 +13,6 @@ fn popped(take stack: Stack<Int>) -> List<Int> {
 test "items come out last first" (items: List<Int>) {
   stack = stack_of(items)
   expect stack.is_empty() == items.is_empty()
-  expect stack.peek() == items.last()
   expect popped(stack) == items.reversed()
 }
 
