@@ -171,7 +171,7 @@ pub fn scored_front_round_trip(
   item: Text,
 ) -> (Frozen<Text>, ScoredQueue<Text>)? {
   claim result is some((first, rest)) and first.value == item and rest.items() == version.items()
-  claim if result is some((_, rest)) and version.is_in_step() {
+  claim if result is some((_, rest)) and version.has_true_fingerprint() {
     rest.fingerprint() == version.fingerprint()
   }
 
@@ -225,7 +225,7 @@ fn share_an_id<T: Owned + Equal>(
   second: any AnyQueue<T>,
 ) -> (Bool, Bool) {
   spec are_equal = lists_match(first.plain().items(), second.plain().items())
-  proved require seen.is_in_step()
+  proved require seen.is_well_indexed()
   proved require seen.can_find(first.scored()) and seen.can_find(second.scored())
   proved require every version in between { seen.can_find(version.scored()) }
   claim result == (are_equal, are_equal)
@@ -234,7 +234,7 @@ fn share_an_id<T: Owned + Equal>(
 
   (first_id, _) = seen.enter(first)
   for version in between {
-    invariant seen.is_in_step() and first_id < seen.id_count()
+    invariant seen.is_well_indexed() and first_id < seen.id_count()
 
     // Whatever else is entered, the first's id still stands for the first's items.
     invariant seen.is_id_of(first_id, second.plain()) == are_equal

@@ -1,6 +1,7 @@
 // Gives each distinct version of a queue an id. Fingerprints only say where to look, and `==`
 // always has the last word.
 import ./fingerprint { Fingerprint, follows_push, value_of }
+import ./id_index { IdIndex, matches_itself }
 import ./rtqueue { Queue, lists_match }
 import ./scored { ScoredQueue, Scoring }
 
@@ -9,10 +10,7 @@ pub type Register<T: Owned + Equal> {
 
   // A version's id is its position.
   versions: List<Queue<T>>,
-
-  // A version that isn't equal to itself can never be found, and would slow every later search. So
-  // it's left out, unless its fingerprint is new, when there's no time to compare it.
-  ids_by_fingerprint: Map<Int, List<Size>>,
+  index: IdIndex,
 }
 
 // This lets one call take either kind of queue.
@@ -34,9 +32,9 @@ pub ScoredQueue<T: Owned> is AnyQueue<T> {
 
 // Whether each version that equals itself is listed under its fingerprint, and no two are equal.
 // `new` and `enter` claim this. A type's claim mustn't compare items (see Queue).
-internal spec fn Register.is_in_step(self) -> Bool {
+internal spec fn Register.is_well_indexed(self) -> Bool {
   every id in 0..@versions.size {
-    (not @is_id_of(id, @versions[id]) or @ids_with(@true_fingerprint(@versions[id])).has(id))
+    (if matches_itself(@versions[id]) { @is_listed(id, @versions[id]) })
       and every earlier in 0..id { not @is_id_of(earlier, @versions[id]) }
   }
 }
@@ -46,7 +44,7 @@ internal spec fn Register.is_in_step(self) -> Bool {
 internal spec fn Register.can_find(self, scored: read ScoredQueue<T>?) -> Bool {
   @scoring.scores_equal_items_alike()
     and if scored is some(queue) and queue.scoring.score == @scoring.score {
-      queue.is_in_step() and identical(queue.scoring.value, @scoring)
+      queue.has_true_fingerprint() and identical(queue.scoring.value, @scoring)
     }
 }
 
@@ -58,8 +56,9 @@ internal spec fn Register.lacks(self, queue: Queue<T>) -> Bool {
   every id in 0..@versions.size { not @is_id_of(id, queue) }
 }
 
-spec fn Register.ids_with(self, fingerprint: Int) -> [Size] {
-  if @ids_by_fingerprint.get(fingerprint) is some(ids) { ids } else { [] }
+// Whether the id is listed where a search for this version would look.
+spec fn Register.is_listed(self, id: Int, queue: Queue<T>) -> Bool {
+  @index.ids_with(@true_fingerprint(queue)).has(id)
 }
 
 spec fn Register.true_fingerprint(self, queue: Queue<T>) -> Int {
@@ -69,9 +68,9 @@ spec fn Register.true_fingerprint(self, queue: Queue<T>) -> Int {
 // An empty register. It's quickest with versions that have this scoring function.
 pub fn Register.new(take score: fn(T) -> Int) -> Register<T> {
   claim result.id_count() == 0
-  claim result.is_in_step() and identical(result.scoring.score, old score)
+  claim result.is_well_indexed() and identical(result.scoring.score, old score)
 
-  Register { scoring: Scoring { score }, versions: [], ids_by_fingerprint: Map() }
+  Register { scoring: Scoring { score }, versions: [], index: IdIndex.new() }
 }
 
 // How many ids have been given out.
@@ -89,26 +88,21 @@ pub fn Register.enter(edit self, version: any AnyQueue<T>) -> (Int, Bool) {
   claim identical(@scoring, old @scoring)
 
   // So it's only new if it equals no earlier one.
-  claim if (old self).is_in_step() and @can_find(version.scored()) { @is_in_step() }
+  claim if (old self).is_well_indexed() and @can_find(version.scored()) { @is_well_indexed() }
 
   fingerprint = @fingerprint_of(version)
   if @find(version.plain(), fingerprint) is some(id) { return (id, false) }
 
-  prove if @is_in_step() and @can_find(version.scored()) { @lacks(version.plain()) } by {
-    one_list_suffices(self, version.plain())
-  }
-
   id = @versions.size
   @versions.push(version.plain())
-  edit ids = @ids_by_fingerprint.get_or_insert(fingerprint, [])
-  if ids.is_empty() or equals_itself(version.plain()) { ids.push(id) }
+  @index.add(id, version.plain(), fingerprint)
   (id, true)
 }
 
 // The version's id, or none if no equal version has been entered.
 pub fn Register.id_of(self, version: any AnyQueue<T>) -> Int? {
   claim if result is some(id) { @is_id_of(id, version.plain()) }
-  claim if result is none and @is_in_step() and @can_find(version.scored()) {
+  claim if result is none and @is_well_indexed() and @can_find(version.scored()) {
     @lacks(version.plain())
   }
 
@@ -116,26 +110,26 @@ pub fn Register.id_of(self, version: any AnyQueue<T>) -> Int? {
 }
 
 fn Register.find(self, queue: Queue<T>, fingerprint: Int) -> Int? {
+  spec is_searchable = @is_well_indexed() and @scoring.scores_equal_items_alike()
   claim if result is some(id) {
     @is_id_of(id, queue)
   } else {
-    every id in @ids_with(fingerprint) { not @is_id_of(id, queue) }
+    every id in @index.ids_with(fingerprint) { not @is_id_of(id, queue) }
   }
 
-  ids = try @ids_by_fingerprint.get(fingerprint)
+  // No other list could have it.
+  claim if result is none and is_searchable and fingerprint == @true_fingerprint(queue) {
+    @lacks(queue)
+  }
 
-  // With one id, asking this would only double the work.
-  if ids.size > 1 and not equals_itself(queue) { return none }
-  for id in ids {
-    // An index would need a claim on the type, which every program with claims has to prove again.
+  proof if is_searchable { one_list_suffices(self, queue) }
+  for id in @index.candidates(queue, fingerprint) {
+    // `@versions[id]` would need a claim on the type, which every program with claims proves again.
     if @versions.get(id) is some(known) and known == queue { return id }
   }
 
   none
 }
-
-// This is false of a version that holds a NaN, for example, and then no other equals it either.
-fn equals_itself<T: Owned + Equal>(queue: Queue<T>) -> Bool { queue == queue }
 
 // The fingerprint that the version would have with the register's scoring function.
 fn Register.fingerprint_of(self, version: any AnyQueue<T>) -> Int {
@@ -161,14 +155,14 @@ fn Register.fingerprint_of(self, version: any AnyQueue<T>) -> Int {
 
 // Equal versions have the same scores, and so are listed under the same fingerprint.
 proof fn one_list_suffices<T: Owned + Equal>(register: Register<T>, queue: Queue<T>) {
-  require register.is_in_step() and register.scoring.scores_equal_items_alike()
+  require register.is_well_indexed() and register.scoring.scores_equal_items_alike()
   claim every id in 0..register.versions.size {
-    if register.is_id_of(id, queue) { register.ids_with(register.true_fingerprint(queue)).has(id) }
+    if register.is_id_of(id, queue) { register.is_listed(id, queue) }
   }
 
   // A version that equals another equals itself. Without this, the proof takes a long search.
   prove every id in 0..register.versions.size {
-    if register.is_id_of(id, queue) { register.is_id_of(id, register.versions[id]) }
+    if register.is_id_of(id, queue) { matches_itself(register.versions[id]) }
   }
 }
 
@@ -178,6 +172,6 @@ internal proof fn has_one_id<T: Owned + Equal>(
   id: Int,
   other: Int,
 ) {
-  require register.is_in_step()
+  require register.is_well_indexed()
   claim if register.is_id_of(id, queue) and register.is_id_of(other, queue) { id == other }
 }

@@ -25,7 +25,9 @@ pub spec fn ScoredQueue.items(self) -> [T] {
 
 // Whether the fingerprint is that of the items now queued. Each call that makes a version claims
 // this. It can't be the type's claim, which may only count items (see Queue).
-internal spec fn ScoredQueue.is_in_step(self) -> Bool { @rolling.is_of(@scoring.scores(@items())) }
+internal spec fn ScoredQueue.has_true_fingerprint(self) -> Bool {
+  @rolling.is_of(@scoring.scores(@items()))
+}
 
 // An item isn't queued unless scoring it returns, so the 0 is never a queued item's.
 internal spec fn Scoring.scores(self, items: [T]) -> [Int] {
@@ -46,7 +48,7 @@ fn Scoring.known_score(self, item: T) -> Int? { @score(item) }
 // An empty queue, whose descendants all use this function. It must give equal items the same score.
 pub fn ScoredQueue.new(take score: fn(T) -> Int) -> ScoredQueue<T> {
   claim result.items().size == 0
-  claim result.is_in_step() and identical(result.scoring.score, old score)
+  claim result.has_true_fingerprint() and identical(result.scoring.score, old score)
   claim terminates
   claim never panics
 
@@ -57,7 +59,7 @@ pub fn ScoredQueue.new(take score: fn(T) -> Int) -> ScoredQueue<T> {
 // A queue of these items, whose first is at the front.
 pub fn ScoredQueue.of(take items: List<T>, take score: fn(T) -> Int) -> ScoredQueue<T> {
   claim identical(result.items(), old items)
-  claim result.is_in_step() and identical(result.scoring.score, old score)
+  claim result.has_true_fingerprint() and identical(result.scoring.score, old score)
 
   var queue = ScoredQueue<T>.new(score)
   for item in take items { queue = queue.push(item) }
@@ -66,7 +68,7 @@ pub fn ScoredQueue.of(take items: List<T>, take score: fn(T) -> Int) -> ScoredQu
 
 // A number that depends only on the scores of the items, in their order.
 pub fn ScoredQueue.fingerprint(self) -> Int {
-  claim if @is_in_step() { result == value_of(@scoring.scores(@items())) }
+  claim if @has_true_fingerprint() { result == value_of(@scoring.scores(@items())) }
   claim terminates
   claim never panics
   claim never allocates
@@ -107,11 +109,11 @@ pub fn ScoredQueue.peek(self) -> read T? {
 pub fn ScoredQueue.push(take self, take item: T) -> ScoredQueue<T> {
   claim identical(result.items(), (old self).items() + [old item])
   claim identical(result.scoring, old @scoring)
-  claim if (old self).is_in_step() { result.is_in_step() }
+  claim if (old self).has_true_fingerprint() { result.has_true_fingerprint() }
   claim does_bounded_work()
 
   score = @scoring.score(item)
-  proof if @is_in_step() { follows_push(@rolling, @scoring.scores(@items()), score) }
+  proof if @has_true_fingerprint() { follows_push(@rolling, @scoring.scores(@items()), score) }
   queue = (take @queue).push(item)
   ScoredQueue { size: queue.size, queue, scoring: @scoring, rolling: @rolling.with_last(score) }
 }
@@ -121,11 +123,11 @@ pub fn ScoredQueue.push(take self, take item: T) -> ScoredQueue<T> {
 pub fn ScoredQueue.push_front(take self, take item: T) -> ScoredQueue<T> {
   claim identical(result.items(), [old item] + (old self).items())
   claim identical(result.scoring, old @scoring)
-  claim if (old self).is_in_step() { result.is_in_step() }
+  claim if (old self).has_true_fingerprint() { result.has_true_fingerprint() }
   claim does_bounded_work()
 
   score = @scoring.score(item)
-  proof if @is_in_step() {
+  proof if @has_true_fingerprint() {
     follows_push_front(@rolling, @scoring.scores(@items()), score)
   }
 
@@ -143,10 +145,16 @@ pub fn ScoredQueue.pop(take self) -> (Frozen<T>, ScoredQueue<T>)? {
   }
 
   claim if result is some((_, rest)) { identical(rest.scoring, old @scoring) }
-  claim if result is some((_, rest)) and (old self).is_in_step() { rest.is_in_step() }
+  claim if result is some((_, rest)) and (old self).has_true_fingerprint() {
+    rest.has_true_fingerprint()
+  }
+
   claim does_bounded_work()
 
-  proof if @is_in_step() and @size > 0 { follows_pop(@rolling, @scoring.scores(@items())) }
+  proof if @has_true_fingerprint() and @size > 0 {
+    follows_pop(@rolling, @scoring.scores(@items()))
+  }
+
   (item, queue) = try (take @queue).pop()
   rolling = @rolling.without_first(@scoring.score(item))
   (item, ScoredQueue { size: queue.size, queue, scoring: @scoring, rolling })

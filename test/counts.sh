@@ -13,6 +13,6 @@ cd "$copy/rtqueue"
 
 # Each `identical(…)` becomes `true`. The other modules only compare whole chunks.
 perl -0pi -e 's/identical(\((?:[^()]++|(?1))*\))/true/g' \
-  rtqueue.stet parts.stet chunk_queue.stet chunk.stet tray.stet folding.stet scored.stet register.stet
+  rtqueue.stet parts.stet chunk_queue.stet chunk.stet tray.stet folding.stet scored.stet register.stet id_index.stet
 
 "$package/slow/functions.sh"
