@@ -1,35 +1,38 @@
-// A queue, beside the plain list that it should behave like.
+import ./helpers { Modeled, explore }
+
 type Version { queue: LinkedQueue<Int>, model: List<Int> }
 
 fn Version.new() -> Version { Version { queue: LinkedQueue.new(), model: [] } }
 
-fn Version.pushed(self, item: Int) -> Version {
-  Version { queue: @queue.push(item), model: @model + [item] }
-}
-
-fn Version.pushed_front(self, item: Int) -> Version {
-  Version { queue: @queue.push_front(Frozen.of(item)), model: [item] + @model }
-}
-
-fn Version.popped(self) -> Version {
-  (item, rest) = @queue.pop() else {
-    expect @model.is_empty()
-    return self
+Version is Modeled {
+  fn pushed(self, item: Int) -> Version {
+    Version { queue: @queue.push(item), model: @model + [item] }
   }
 
-  expect @model.first() == item.value
-  Version { queue: rest, model: @model[1..] }
-}
+  fn pushed_front(self, item: Int) -> Version {
+    Version { queue: @queue.push_front(Frozen.of(item)), model: [item] + @model }
+  }
 
-fn Version.expect_agreement(self) {
-  expect @queue.size == @model.size
-  expect drained(@queue) == @model
-  expect @queue.in_order().map(item => Int(item)) == @model
+  fn popped(self) -> Version {
+    (item, rest) = @queue.pop() else {
+      expect @model.is_empty()
+      return self
+    }
 
-  // Leftovers are gone before the next rotation makes more, and an empty queue keeps no items
-  // alive.
-  if @queue.stacks.rotation is not none or @queue.size == 0 {
-    expect @queue.stacks.leftovers.is_empty()
+    expect @model.first() == item.value
+    Version { queue: rest, model: @model[1..] }
+  }
+
+  fn expect_agreement(self) {
+    expect @queue.size == @model.size
+    expect drained(@queue) == @model
+    expect @queue.in_order().map(item => Int(item)) == @model
+
+    // Leftovers are gone before the next rotation makes more, and an empty queue keeps no items
+    // alive.
+    if @queue.stacks.rotation is not none or @queue.size == 0 {
+      expect @queue.stacks.leftovers.is_empty()
+    }
   }
 }
 
@@ -43,17 +46,9 @@ fn drained(take queue: LinkedQueue<Int>) -> List<Int> {
   items
 }
 
-// Each version is checked after all of its descendants have been made.
-fn explore(version: Version, calls_left: Int) {
-  if calls_left > 0 {
-    explore(version.pushed(calls_left), calls_left - 1)
-    explore(version.popped(), calls_left - 1)
-  }
-
-  version.expect_agreement()
+test "every sequence of up to 13 pushes and pops agrees with a list" {
+  explore(Version.new(), 13, :at_back)
 }
-
-test "every sequence of up to 13 pushes and pops agrees with a list" { explore(Version.new(), 13) }
 
 // Each call is a push if it's true, so these go through longer rotations.
 test "a long sequence agrees with a list" (size: u8, calls: List<Bool>) {
@@ -65,19 +60,9 @@ test "a long sequence agrees with a list" (size: u8, calls: List<Bool>) {
   }
 }
 
-fn explore_both_ends(version: Version, calls_left: Int) {
-  if calls_left > 0 {
-    explore_both_ends(version.pushed(calls_left), calls_left - 1)
-    explore_both_ends(version.pushed_front(calls_left), calls_left - 1)
-    explore_both_ends(version.popped(), calls_left - 1)
-  }
-
-  version.expect_agreement()
-}
-
 // The sizes reach both phases of a rotation.
 test "so does every sequence of up to 6 calls that may push at the front" {
   var version = Version.new()
-  for item in 0..each(0..=24) { version = version.pushed(-item) }
-  explore_both_ends(version, 6)
+  for item in 0..each(0..=24) { version = version.pushed(100 + item) }
+  explore(version, 6, :at_both_ends)
 }

@@ -1,8 +1,4 @@
-fn stack_of(top_first: [Int]) -> Stack<Int> {
-  var stack = Stack<Int>.new()
-  for item in reverse top_first { stack.push(Frozen.of(item)) }
-  stack
-}
+import ./helpers { stack_of }
 
 fn one_to_five() -> Rotation<Int> { Rotation.new(stack_of([1, 2]), stack_of([5, 4, 3])) }
 

@@ -1,46 +1,48 @@
 import ./chunk { most_batches }
+import ./helpers { Modeled, explore }
 import ./tray { batch_size }
 
-// A queue, beside the plain list that it should behave like.
 type Version { queue: Queue<Int>, model: List<Int> }
 
 fn Version.new() -> Version { Version { queue: Queue.new(), model: [] } }
 
-fn Version.pushed(self, item: Int) -> Version {
-  Version { queue: @queue.push(item), model: @model + [item] }
-}
-
-fn Version.pushed_front(self, item: Int) -> Version {
-  Version { queue: @queue.push_front(item), model: [item] + @model }
-}
-
-fn Version.popped(self) -> Version {
-  (item, rest) = @queue.pop() else {
-    expect @model.is_empty()
-    return self
+Version is Modeled {
+  fn pushed(self, item: Int) -> Version {
+    Version { queue: @queue.push(item), model: @model + [item] }
   }
 
-  expect @model.first() == item.value
-  Version { queue: rest, model: @model[1..] }
-}
+  fn pushed_front(self, item: Int) -> Version {
+    Version { queue: @queue.push_front(item), model: [item] + @model }
+  }
 
-fn Version.expect_agreement(self) {
-  expect @queue.size == @model.size
-  expect @queue.is_empty() == @model.is_empty()
-  expect @queue.peek() == @model.first()
-  expect drained(@queue) == @model
-  expect @queue.fold(List<Int>(), (visited, item) => visited + [item]) == @model
-  expect @queue.to_list() == @model
-  expect @queue == Queue.of(@model)
-  expect "{@queue}" == "{@model}"
+  fn popped(self) -> Version {
+    (item, rest) = @queue.pop() else {
+      expect @model.is_empty()
+      return self
+    }
 
-  // The fold's claims leave out a closure that edits a variable.
-  var seen = List<Int>()
-  @queue.fold((), (_, item) => seen.push(item))
-  expect seen == @model
+    expect @model.first() == item.value
+    Version { queue: rest, model: @model[1..] }
+  }
 
-  // An empty queue keeps no items alive.
-  if @queue.is_empty() { expect @queue.parts == Parts.new() }
+  fn expect_agreement(self) {
+    expect @queue.size == @model.size
+    expect @queue.is_empty() == @model.is_empty()
+    expect @queue.peek() == @model.first()
+    expect drained(@queue) == @model
+    expect @queue.fold(List<Int>(), (visited, item) => visited + [item]) == @model
+    expect @queue.to_list() == @model
+    expect @queue == Queue.of(@model)
+    expect "{@queue}" == "{@model}"
+
+    // The fold's claims leave out a closure that edits a variable.
+    var seen = List<Int>()
+    @queue.fold((), (_, item) => seen.push(item))
+    expect seen == @model
+
+    // An empty queue keeps no items alive.
+    if @queue.is_empty() { expect @queue.parts == Parts.new() }
+  }
 }
 
 fn drained(take queue: Queue<Int>) -> List<Int> {
@@ -70,21 +72,13 @@ test "two branches of one version don't see each other's changes" {
   expect drained(trunk) == [1, 2, 3]
 }
 
-// Each version is checked after all of its descendants have been made.
-fn explore(version: Version, calls_left: Int) {
-  if calls_left > 0 {
-    explore(version.pushed(calls_left), calls_left - 1)
-    explore(version.popped(), calls_left - 1)
-  }
-
-  version.expect_agreement()
+test "every sequence of up to 13 pushes and pops agrees with a list" {
+  explore(Version.new(), 13, :at_back)
 }
-
-test "every sequence of up to 13 pushes and pops agrees with a list" { explore(Version.new(), 13) }
 
 test "so does every sequence of up to 9, on a queue that was made from a list" {
   items = List.filled_by(each(0..=8), i => 100 + i)
-  explore(Version { queue: Queue.of(items), model: items }, 9)
+  explore(Version { queue: Queue.of(items), model: items }, 9, :at_back)
 }
 
 const chunk_size = most_batches * batch_size
@@ -101,7 +95,7 @@ fn version_of(size: Int, popped: Int) -> Version {
 test "so does every sequence of up to 4, where a chunk is about to fill and another to run out" {
   chunks = each(1..=4)
   chunks_popped = each(0, chunks - 1)
-  explore(version_of(size_with(chunks) - 2, size_with(chunks_popped) - 2), 4)
+  explore(version_of(size_with(chunks) - 2, size_with(chunks_popped) - 2), 4, :at_back)
 }
 
 test "a queue agrees with a list at every size, on the way up and on the way down" {
@@ -117,18 +111,8 @@ test "a queue agrees with a list at every size, on the way up and on the way dow
   }
 }
 
-fn explore_both_ends(version: Version, calls_left: Int) {
-  if calls_left > 0 {
-    explore_both_ends(version.pushed(calls_left), calls_left - 1)
-    explore_both_ends(version.pushed_front(-calls_left), calls_left - 1)
-    explore_both_ends(version.popped(), calls_left - 1)
-  }
-
-  version.expect_agreement()
-}
-
 test "so does every sequence of up to 6 calls that may push at the front" {
-  explore_both_ends(version_of(each(0..=10), popped: 0), 6)
+  explore(version_of(each(0..=10), popped: 0), 6, :at_both_ends)
 }
 
 test "so does every sequence of up to 3 of those, where the first chunk is full or runs out" {
@@ -137,7 +121,7 @@ test "so does every sequence of up to 3 of those, where the first chunk is full 
 
   // With these, the front is about to fill, and give that chunk another batch.
   for item in 0..each(0, batch_size - 2) { version = version.pushed_front(item) }
-  explore_both_ends(version, 3)
+  explore(version, 3, :at_both_ends)
 }
 
 // A run of calls on an earlier version, which `versions_back` picks.

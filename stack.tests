@@ -1,8 +1,4 @@
-fn stack_of(items: [Int]) -> Stack<Int> {
-  var stack = Stack<Int>.new()
-  for item in items { stack.push(Frozen.of(item)) }
-  stack
-}
+import ./helpers { stack_of }
 
 fn popped(take stack: Stack<Int>) -> List<Int> {
   var items = List<Int>()
@@ -10,20 +6,20 @@ fn popped(take stack: Stack<Int>) -> List<Int> {
   items
 }
 
-test "items come out last first" (items: List<Int>) {
+test "items are popped from the top, where the last one was pushed" (items: List<Int>) {
   stack = stack_of(items)
   expect stack.is_empty() == items.is_empty()
-  expect popped(stack) == items.reversed()
+  expect popped(stack) == items
 }
 
 test "moving an item takes it from one stack to the other" {
-  var source = stack_of([1, 2, 3]), target = stack_of([7])
+  var source = stack_of([3, 2, 1]), target = stack_of([7])
   source.move_top_to(edit target)
   expect popped(source) == [2, 1] and popped(target) == [3, 7]
 }
 
 test "moving an item doesn't relink a cell that a copy shares" {
-  original = stack_of([1, 2, 3])
+  original = stack_of([3, 2, 1])
   var source = original, target = stack_of([7])
   source.move_top_to(edit target)
   source.move_top_to(edit target)
