@@ -13,7 +13,10 @@ test "removing scores from the front leaves no trace of them" (
   expect fingerprint == fingerprint_of(later)
 }
 
-test "it doesn't matter which end the scores were added at" (earlier: List<Int>, later: List<Int>) {
+test "a fingerprint is the same whichever end its scores were added at" (
+  earlier: List<Int>,
+  later: List<Int>,
+) {
   var fingerprint = fingerprint_of(later)
   for score in reverse earlier { fingerprint = fingerprint.with_first(score) }
   expect fingerprint == fingerprint_of(earlier + later)
@@ -26,7 +29,7 @@ test "a fingerprint is the same in every run" {
   expect fingerprint_of([Int.max_value(), Int.min_value(), -1]).value == 615_228_296_626_813_135
 }
 
-test "no two sequences of up to four awkward scores share one" {
+test "no two sequences of up to four awkward scores share a fingerprint" {
   (min, max) = (Int.min_value(), Int.max_value())
   scores = [0, 1, 2, 3, -1, -2, 1 << 31, 1 << 32, modulus, modulus + 1, -modulus, min, min + 1, max]
   var level: List<Fingerprint> = [Fingerprint.new()], all = copy level
@@ -38,7 +41,7 @@ test "no two sequences of up to four awkward scores share one" {
   expect Set.of(all.map(fingerprint => fingerprint.value)).size == all.size
 }
 
-test "nor do runs of zeros, with or without a 1 among them" {
+test "no two runs of zeros share a fingerprint, with or without a 1 among them" {
   var seen = Set<Int>()
   for size in 0..100 {
     for one_at in -1..size {
@@ -49,7 +52,7 @@ test "nor do runs of zeros, with or without a 1 among them" {
   }
 }
 
-test "nor do the Thue-Morse sequence and its opposite" {
+test "the Thue-Morse sequence and its opposite don't share a fingerprint" {
   bits = List.filled_by(1 << each(1..=14), at => at.count_ones() % 2)
   expect fingerprint_of(bits).value != fingerprint_of(bits.map(bit => 1 - bit)).value
 }

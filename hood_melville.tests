@@ -61,7 +61,7 @@ test "a long sequence agrees with a list" (size: u8, calls: List<Bool>) {
 }
 
 // The sizes reach both phases of a rotation.
-test "so does every sequence of up to 6 calls that may push at the front" {
+test "every sequence of up to 6 calls that may push at the front agrees with a list" {
   var version = Version.new()
   for item in 0..each(0..=24) { version = version.pushed(100 + item) }
   explore(version, 6, :at_both_ends)

@@ -59,7 +59,7 @@ fn fill_at_front_and_interrupt(size: Int) {
   }
 }
 
-test "nor do items that were pushed at the front" {
+test "items that were pushed at the front don't pile up, and are freed a few chunks at a time" {
   size = each(5, 300, 4000, 20_000)
   tasks.isolated(limits: tasks.Limits { memory: 1 << 26 }, () => fill_at_front_and_interrupt(size))
 }
@@ -110,7 +110,7 @@ test "no version holds an item that it has popped" (chunks: u8, runs: [Run; 4], 
 }
 
 // Each chunk advances a rotation, so these start to drain at every stage of one.
-test "nor does one that's drained in mid-rotation" {
+test "a version that's drained in mid-rotation holds no item that it has popped" {
   (chunks, is_shared) = (each(1..=32), each(false, true))
   tasks.isolated(limits: tasks.Limits { memory: 1 << 26 }, () => {
     run_and_drain(chunks * chunk_size + 20, [], is_shared)

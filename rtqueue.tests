@@ -55,6 +55,26 @@ fn drained(take queue: Queue<Int>) -> List<Int> {
   items
 }
 
+fn after_pops<T: Owned>(take queue: Queue<T>, pops: Int) -> Queue<T> {
+  for _ in 0..pops { queue = (queue.pop() else panic("too few items")).1 }
+  queue
+}
+
+const chunk_size = most_batches * batch_size
+
+// The first batch becomes a chunk by itself, so a queue of this size has just added a chunk behind
+// it.
+fn size_with(waiting_chunks: Int) -> Int { batch_size + waiting_chunks * chunk_size }
+
+fn version_of(size: Int, popped: Int) -> Version {
+  queue = after_pops(Queue.of(List.filled_by(size, i => 100 + i)), popped)
+  Version { queue, model: List.filled_by(size - popped, i => 100 + popped + i) }
+}
+
+unique type Ticket { number: Int }
+
+// ---- Pushing and popping ----
+
 test "an empty queue has nothing to peek at or pop" {
   queue = Queue<Int>.new()
   expect queue.is_empty() and queue.size == 0
@@ -72,31 +92,110 @@ test "two branches of one version don't see each other's changes" {
   expect drained(trunk) == [1, 2, 3]
 }
 
+test "changing a popped item doesn't change the versions that hold it" {
+  queue = Queue<Text>.new().push("do")
+  (item, _) = try queue.pop()
+  var note = item.into_owned()
+  note.add("#")
+  expect note == "do#" and queue.peek() == "do"
+}
+
+test "a version that's kept halfway through 100,000 rounds still has its items at the end" {
+  var queue = Queue<Int>.new(), kept = Queue<Int>.new()
+  for round in 1..=100_000 {
+    for item in 3 * (round - 1)..3 * round { queue = queue.push(item) }
+    queue = after_pops(queue, 1)
+    if round == 50_000 { kept = queue }
+  }
+
+  expect queue.to_list() == List.filled_by(200_000, i => 100_000 + i)
+  expect kept.to_list() == List.filled_by(100_000, i => 50_000 + i)
+}
+
+// ---- Pushing at the front ----
+
+test "a push at the front goes ahead of the rest, and leaves the old version alone" {
+  before = Queue<Int>.new().push(1).push(2).push(3)
+  after = before.push_front(0)
+  expect after.size == 4 and after.peek() == 0 and "{after}" == "[0, 1, 2, 3]"
+  expect "{before}" == "[1, 2, 3]"
+}
+
+test "an empty queue takes a push at the front" {
+  seven = Queue<Int>.new().push_front(7)
+  (item, rest) = try seven.pop()
+  expect not seven.is_empty() and item.value == 7
+  expect rest.is_empty() and rest.pop() is none
+  expect seven.push(8).to_list() == [7, 8]
+}
+
+test "the item that was pushed at the front last comes out first" {
+  queue = Queue.of([3]).push_front(2).push_front(1).push(4).push_front(0)
+  Version { queue, model: [0, 1, 2, 3, 4] }.expect_agreement()
+}
+
+test "two pushes at the front of one version don't see each other" {
+  trunk = Queue.of([1, 2])
+  (eight, nine) = (trunk.push_front(8), trunk.push_front(9))
+  expect eight.to_list() == [8, 1, 2] and nine.to_list() == [9, 1, 2]
+  expect eight != nine and eight == Queue.of([8, 1, 2])
+  expect after_pops(eight, 1) == trunk and after_pops(nine, 1) == trunk
+}
+
+test "what's left of a note plays in the next block" {
+  var notes = Queue.of([5, 3, 4]), played = List<Int>(), snapshots = List<Queue<Int>>()
+  while notes.pop() is some((length, rest)) {
+    played.push(min(length.value, 2))
+    notes = if length.value > 2 { rest.push_front(length.value - 2) } else { rest }
+    snapshots.push(notes)
+  }
+
+  expect played == [2, 2, 1, 2, 1, 2, 2]
+  expect snapshots[0].to_list() == [3, 3, 4]
+}
+
+// A pop and a push at the front may each edit a chunk that the first version still needs.
+test "a pop and a push at the front don't disturb the versions before them, anywhere in a chunk" {
+  var version = version_of(size_with(1) + 12, popped: 0)
+  while not version.model.is_empty() {
+    rest = version.popped()
+    replaced = rest.pushed_front(-1)
+    for checked in [version, rest, replaced, replaced.popped()] { checked.expect_agreement() }
+    version = rest
+  }
+}
+
+// ---- Short sequences of calls, against a list ----
+
 test "every sequence of up to 13 pushes and pops agrees with a list" {
   explore(Version.new(), 13, :at_back)
 }
 
-test "so does every sequence of up to 9, on a queue that was made from a list" {
+test "a queue that was made from a list agrees with it through any 9 pushes and pops" {
   items = List.filled_by(each(0..=8), i => 100 + i)
   explore(Version { queue: Queue.of(items), model: items }, 9, :at_back)
 }
 
-const chunk_size = most_batches * batch_size
-
-// The first batch becomes a chunk by itself, so a queue of this size has just added a chunk behind
-// it.
-fn size_with(waiting_chunks: Int) -> Int { batch_size + waiting_chunks * chunk_size }
-
-fn version_of(size: Int, popped: Int) -> Version {
-  queue = after_pops(Queue.of(List.filled_by(size, i => 100 + i)), popped)
-  Version { queue, model: List.filled_by(size - popped, i => 100 + popped + i) }
-}
-
-test "so does every sequence of up to 4, where a chunk is about to fill and another to run out" {
+test "any 4 pushes and pops agree with a list, where a chunk is about to fill and one to run out" {
   chunks = each(1..=4)
   chunks_popped = each(0, chunks - 1)
   explore(version_of(size_with(chunks) - 2, size_with(chunks_popped) - 2), 4, :at_back)
 }
+
+test "every sequence of up to 6 calls that may push at the front agrees with a list" {
+  explore(version_of(each(0..=10), popped: 0), 6, :at_both_ends)
+}
+
+test "any 3 calls at either end agree with a list, where the first chunk is full or runs out" {
+  chunks = each(2, 3)
+  var version = version_of(size_with(chunks) - 1, size_with(1) + each(-2..=1))
+
+  // With these, the front is about to fill, and give that chunk another batch.
+  for item in 0..each(0, batch_size - 2) { version = version.pushed_front(item) }
+  explore(version, 3, :at_both_ends)
+}
+
+// ---- Long runs of calls, against a model ----
 
 test "a queue agrees with a list at every size, on the way up and on the way down" {
   var version = Version.new()
@@ -109,19 +208,6 @@ test "a queue agrees with a list at every size, on the way up and on the way dow
     version = version.popped()
     version.expect_agreement()
   }
-}
-
-test "so does every sequence of up to 6 calls that may push at the front" {
-  explore(version_of(each(0..=10), popped: 0), 6, :at_both_ends)
-}
-
-test "so does every sequence of up to 3 of those, where the first chunk is full or runs out" {
-  chunks = each(2, 3)
-  var version = version_of(size_with(chunks) - 1, size_with(1) + each(-2..=1))
-
-  // With these, the front is about to fill, and give that chunk another batch.
-  for item in 0..each(0, batch_size - 2) { version = version.pushed_front(item) }
-  explore(version, 3, :at_both_ends)
 }
 
 // A run of calls on an earlier version, which `versions_back` picks.
@@ -220,33 +306,7 @@ test "a queue that has no other versions agrees with a list" (calls: List<Call>)
   expect drained(queue) == model
 }
 
-unique type Ticket { number: Int }
-
-test "it holds items that can't be copied, compared or printed" {
-  one = Queue<Ticket>.new().push(Ticket { number: 1 })
-  two = one.push(Ticket { number: 2 })
-  (first, rest) = try two.pop()
-  expect first.number == 1 and rest.peek()?.number == 2
-  expect one.peek()?.number == 1 and two.peek()?.number == 1
-
-  total = two.fold(Ticket { number: 0 }, (sum, item) => Ticket { number: sum.number + item.number })
-  expect total.number == 3
-}
-
-test "an item that's none isn't mistaken for an empty queue" {
-  queue = Queue<Int?>.new().push(none)
-  expect queue.peek() is some(peeked) and peeked is none
-  (item, rest) = try queue.pop()
-  expect item.value is none and rest.is_empty()
-}
-
-test "changing a popped item doesn't change the versions that hold it" {
-  queue = Queue<Text>.new().push("do")
-  (item, _) = try queue.pop()
-  var note = item.into_owned()
-  note.add("#")
-  expect note == "do#" and queue.peek() == "do"
-}
+// ---- Folding ----
 
 test "folding an empty queue gives the initial value" {
   expect Queue<Int>.new().fold(7, (_, item) => item) == 7
@@ -262,6 +322,12 @@ test "a fold's result may borrow from the items" {
   }) == "note 100"
 }
 
+test "a fold's closure may fold the same version" {
+  queue = Queue.of([1, 2, 3])
+  expect queue.fold(0, (sum, outer) => queue.fold(sum, (so_far, inner) => so_far + outer * inner))
+    == 36
+}
+
 data TooLarge { item: Int }
 
 test "a fold stops at its closure's first failure" {
@@ -275,7 +341,7 @@ test "a fold stops at its closure's first failure" {
   expect visited == [1, 8]
 }
 
-test "it stops wherever that item is kept" {
+test "a fold stops at a failure wherever the item is kept" {
   // These are in the front tray, the first chunk, a waiting one, the pile and the back tray.
   limit = each(0, 3, 100, size_with(1) + 4, size_with(1) + 10)
   var calls = 0
@@ -290,10 +356,20 @@ test "it stops wherever that item is kept" {
   expect calls == limit + 1
 }
 
-fn after_pops<T: Owned>(take queue: Queue<T>, pops: Int) -> Queue<T> {
-  for _ in 0..pops { queue = (queue.pop() else panic("too few items")).1 }
-  queue
+test "a fold that fails among items pushed at the front leaves the queue as it was" {
+  var queue = Queue<Int>.new(), calls = 0
+  for item in 1..=1000 { queue = queue.push_front(item) }
+  expect queue.fold(0, (sum, item) => {
+    calls += 1
+    if item == 400 { fail TooLarge { item } }
+    sum + item
+  }) fails TooLarge { item: 400 }
+
+  expect calls == 601
+  expect queue.size == 1000 and queue.fold(0, (sum, item) => sum + item) == 500_500
 }
+
+// ---- Comparing and printing ----
 
 data State { pending: Queue<Int>, clock: Int }
 
@@ -360,49 +436,22 @@ Booking is Shown {
 
 fn booked(number: Int) -> Queue<Booking> { Queue.of([Booking { ticket: Ticket { number } }]) }
 
-test "so can items that can't be copied" {
+test "items that can't be copied can be compared and printed" {
   expect booked(1) == booked(1) and booked(1) != booked(2)
   expect "{booked(1)}" == "[booking 1]"
 }
 
-test "a push at the front goes ahead of the rest, and leaves the old version alone" {
-  before = Queue<Int>.new().push(1).push(2).push(3)
-  after = before.push_front(0)
-  expect after.size == 4 and after.peek() == 0 and "{after}" == "[0, 1, 2, 3]"
-  expect "{before}" == "[1, 2, 3]"
-}
+// ---- Optional items, and those that can't be copied ----
 
-test "an empty queue takes a push at the front" {
-  seven = Queue<Int>.new().push_front(7)
-  (item, rest) = try seven.pop()
-  expect not seven.is_empty() and item.value == 7
-  expect rest.is_empty() and rest.pop() is none
-  expect seven.push(8).to_list() == [7, 8]
-}
+test "a queue holds items that can't be copied, compared or printed" {
+  one = Queue<Ticket>.new().push(Ticket { number: 1 })
+  two = one.push(Ticket { number: 2 })
+  (first, rest) = try two.pop()
+  expect first.number == 1 and rest.peek()?.number == 2
+  expect one.peek()?.number == 1 and two.peek()?.number == 1
 
-test "the item that was pushed at the front last comes out first" {
-  queue = Queue.of([3]).push_front(2).push_front(1).push(4).push_front(0)
-  Version { queue, model: [0, 1, 2, 3, 4] }.expect_agreement()
-}
-
-test "what's left of a note plays in the next block" {
-  var notes = Queue.of([5, 3, 4]), played = List<Int>(), snapshots = List<Queue<Int>>()
-  while notes.pop() is some((length, rest)) {
-    played.push(min(length.value, 2))
-    notes = if length.value > 2 { rest.push_front(length.value - 2) } else { rest }
-    snapshots.push(notes)
-  }
-
-  expect played == [2, 2, 1, 2, 1, 2, 2]
-  expect snapshots[0].to_list() == [3, 3, 4]
-}
-
-test "two pushes at the front of one version don't see each other" {
-  trunk = Queue.of([1, 2])
-  (eight, nine) = (trunk.push_front(8), trunk.push_front(9))
-  expect eight.to_list() == [8, 1, 2] and nine.to_list() == [9, 1, 2]
-  expect eight != nine and eight == Queue.of([8, 1, 2])
-  expect after_pops(eight, 1) == trunk and after_pops(nine, 1) == trunk
+  total = two.fold(Ticket { number: 0 }, (sum, item) => Ticket { number: sum.number + item.number })
+  expect total.number == 3
 }
 
 test "an item that can't be copied, compared or printed can be pushed at the front" {
@@ -410,17 +459,6 @@ test "an item that can't be copied, compared or printed can be pushed at the fro
   (first, rest) = try after_pops(queue, 1).push_front(Ticket { number: 3 }).pop()
   (second, last) = try rest.pop()
   expect first.number == 3 and second.number == 2 and last.is_empty()
-}
-
-// A pop and a push at the front may each edit a chunk that the first version still needs.
-test "a pop and a push at the front don't disturb the versions before them, anywhere in a chunk" {
-  var version = version_of(size_with(1) + 12, popped: 0)
-  while not version.model.is_empty() {
-    rest = version.popped()
-    replaced = rest.pushed_front(-1)
-    for checked in [version, rest, replaced, replaced.popped()] { checked.expect_agreement() }
-    version = rest
-  }
 }
 
 // A pop gives a Frozen of the item, which here is a Frozen too, and so can be copied.
@@ -434,33 +472,9 @@ test "a job that can't be copied can be put back at either end, if it's queued a
   expect [first.number, second.number] == numbers and last.is_empty()
 }
 
-test "a fold that fails among items pushed at the front leaves the queue as it was" {
-  var queue = Queue<Int>.new(), calls = 0
-  for item in 1..=1000 { queue = queue.push_front(item) }
-  expect queue.fold(0, (sum, item) => {
-    calls += 1
-    if item == 400 { fail TooLarge { item } }
-    sum + item
-  }) fails TooLarge { item: 400 }
-
-  expect calls == 601
-  expect queue.size == 1000 and queue.fold(0, (sum, item) => sum + item) == 500_500
-}
-
-test "a fold's closure may fold the same version" {
-  queue = Queue.of([1, 2, 3])
-  expect queue.fold(0, (sum, outer) => queue.fold(sum, (so_far, inner) => so_far + outer * inner))
-    == 36
-}
-
-test "a version that's kept halfway through 100,000 rounds still has its items at the end" {
-  var queue = Queue<Int>.new(), kept = Queue<Int>.new()
-  for round in 1..=100_000 {
-    for item in 3 * (round - 1)..3 * round { queue = queue.push(item) }
-    queue = after_pops(queue, 1)
-    if round == 50_000 { kept = queue }
-  }
-
-  expect queue.to_list() == List.filled_by(200_000, i => 100_000 + i)
-  expect kept.to_list() == List.filled_by(100_000, i => 50_000 + i)
+test "an item that's none isn't mistaken for an empty queue" {
+  queue = Queue<Int?>.new().push(none)
+  expect queue.peek() is some(peeked) and peeked is none
+  (item, rest) = try queue.pop()
+  expect item.value is none and rest.is_empty()
 }

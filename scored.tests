@@ -20,6 +20,8 @@ fn expect_agreement(queue: ScoredQueue<Int>, model: List<Int>) {
   expect queue.fingerprint() == queue_of(model).fingerprint()
 }
 
+// ---- The calls that a plain queue has too ----
+
 // Some pushes at each end and then some pops, on an earlier version that `versions_back` picks.
 data Branch { versions_back: u8, pushed: List<Int>, pushed_front: List<Int>, pops: PopCount }
 type PopCount = Int where 0 <= it <= 12
@@ -38,6 +40,70 @@ test "a tree of scored versions agrees with a tree of lists" (branches: List<Bra
 
   for (queue, model) in versions { expect_agreement(queue, model) }
 }
+
+data TooLarge { item: Int }
+
+test "a fold of a scored queue stops at its closure's first failure" {
+  expect queue_of([1, 8, 9]).fold(0, (sum, item) => {
+    if item > 5 { fail TooLarge { item } }
+    sum + item
+  }) fails TooLarge { item: 8 }
+}
+
+test "a push on the plain version leaves the scored queue alone" {
+  scored = queue_of([1, 2])
+  expect "{scored.to_plain().push(3)}" == "[1, 2, 3]"
+  expect "{scored}" == "[1, 2]"
+}
+
+fn pitch_score(pitch: Int?) -> Int { pitch else -1 }
+
+expect "{ScoredQueue<Int?>.new(pitch_score).push(none).push(1).to_list()}" == "[none, some(1)]"
+
+// ---- Pushing at the front ----
+
+test "a push at the front goes ahead of the rest, and leaves the old version alone" {
+  before = queue_of([]).push(1).push(2).push(3)
+  after = before.push_front(0)
+  expect after.size == 4 and after.peek() == 0 and "{after}" == "[0, 1, 2, 3]"
+  expect "{before}" == "[1, 2, 3]"
+}
+
+test "an empty queue takes a push at the front" {
+  seven = queue_of([]).push_front(7)
+  expect_agreement(seven, [7])
+  expect_agreement(after_pops(seven, 1), [])
+  expect_agreement(seven.push(8), [7, 8])
+}
+
+test "the item that was pushed at the front last comes out first" {
+  queue = queue_of([3]).push_front(2).push_front(1).push(4).push_front(0)
+  items: List<Int> = [0, 1, 2, 3, 4]
+  for pops in 0..=5 { expect_agreement(after_pops(queue, pops), items[pops..]) }
+}
+
+test "two pushes at the front of one version don't see each other" {
+  trunk = queue_of([1, 2])
+  (eight, nine) = (trunk.push_front(8), trunk.push_front(9))
+  expect eight != nine
+  expect_agreement(eight, [8, 1, 2])
+  expect_agreement(nine, [9, 1, 2])
+  expect_agreement(after_pops(each(eight, nine), 1), [1, 2])
+}
+
+test "what's left of a note plays in the next block" {
+  var notes = queue_of([5, 3, 4]), played = List<Int>(), snapshots = List<ScoredQueue<Int>>()
+  while notes.pop() is some((length, rest)) {
+    played.push(min(length.value, 2))
+    notes = if length.value > 2 { rest.push_front(length.value - 2) } else { rest }
+    snapshots.push(notes)
+  }
+
+  expect played == [2, 2, 1, 2, 1, 2, 2]
+  expect_agreement(snapshots[0], [3, 3, 4])
+}
+
+// ---- Fingerprints ----
 
 test "a long queue equals one that's made from its items, and has its fingerprint" {
   var pushed = ScoredQueue<Int>.new(own_score)
@@ -62,12 +128,6 @@ test "a queue that was filled from both ends has its list's fingerprint and id" 
   expect register.enter(Queue.of(items)) == (0, false)
 }
 
-test "a push on the plain version leaves the scored queue alone" {
-  scored = queue_of([1, 2])
-  expect "{scored.to_plain().push(3)}" == "[1, 2, 3]"
-  expect "{scored}" == "[1, 2]"
-}
-
 test "order and zeros change a fingerprint" {
   lists: List<List<Int>> = [[], [0], [0, 0], [1, 2], [2, 1], [3]]
   expect Set.of(lists.map(items => queue_of(items).fingerprint())).size == 6
@@ -86,9 +146,7 @@ test "a fingerprint goes by the scores, but comparing and printing go by the ite
   expect "{doubled}" == "[1, 2]"
 }
 
-fn pitch_score(pitch: Int?) -> Int { pitch else -1 }
-
-expect "{ScoredQueue<Int?>.new(pitch_score).push(none).push(1).to_list()}" == "[none, some(1)]"
+// ---- Items that can't be copied ----
 
 unique type Ticket { number: Int }
 
@@ -100,56 +158,6 @@ test "items that can't be copied, compared or printed have a fingerprint" {
   expect two.fingerprint() == queue_of([1, 2]).fingerprint()
   expect after_pops(two, 1).fingerprint() == queue_of([2]).fingerprint()
   expect one.fingerprint() == queue_of([1]).fingerprint() and two.peek()?.number == 1
-}
-
-data TooLarge { item: Int }
-
-test "a fold of a scored queue stops at its closure's first failure" {
-  expect queue_of([1, 8, 9]).fold(0, (sum, item) => {
-    if item > 5 { fail TooLarge { item } }
-    sum + item
-  }) fails TooLarge { item: 8 }
-}
-
-test "a push at the front goes ahead of the rest, and leaves the old version alone" {
-  before = queue_of([]).push(1).push(2).push(3)
-  after = before.push_front(0)
-  expect after.size == 4 and after.peek() == 0 and "{after}" == "[0, 1, 2, 3]"
-  expect "{before}" == "[1, 2, 3]"
-}
-
-test "an empty queue takes a push at the front" {
-  seven = queue_of([]).push_front(7)
-  expect_agreement(seven, [7])
-  expect_agreement(after_pops(seven, 1), [])
-  expect_agreement(seven.push(8), [7, 8])
-}
-
-test "the item that was pushed at the front last comes out first" {
-  queue = queue_of([3]).push_front(2).push_front(1).push(4).push_front(0)
-  items: List<Int> = [0, 1, 2, 3, 4]
-  for pops in 0..=5 { expect_agreement(after_pops(queue, pops), items[pops..]) }
-}
-
-test "what's left of a note plays in the next block" {
-  var notes = queue_of([5, 3, 4]), played = List<Int>(), snapshots = List<ScoredQueue<Int>>()
-  while notes.pop() is some((length, rest)) {
-    played.push(min(length.value, 2))
-    notes = if length.value > 2 { rest.push_front(length.value - 2) } else { rest }
-    snapshots.push(notes)
-  }
-
-  expect played == [2, 2, 1, 2, 1, 2, 2]
-  expect_agreement(snapshots[0], [3, 3, 4])
-}
-
-test "two pushes at the front of one version don't see each other" {
-  trunk = queue_of([1, 2])
-  (eight, nine) = (trunk.push_front(8), trunk.push_front(9))
-  expect eight != nine
-  expect_agreement(eight, [8, 1, 2])
-  expect_agreement(nine, [9, 1, 2])
-  expect_agreement(after_pops(each(eight, nine), 1), [1, 2])
 }
 
 test "an item that can't be copied, compared or printed can be pushed at the front" {

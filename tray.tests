@@ -16,14 +16,14 @@ test "items leave a tray from the front" {
   expect tray is :empty and tray.first() is none and tray.in_order().is_empty()
 }
 
-test "the item that doesn't fit makes a batch" {
+test "an item that doesn't fit behind the others makes a batch" {
   var tray = tray_of(7)
   batch = try tray.add_last(Frozen.of(7))
   expect batch.map(item => item.value) == [0, 1, 2, 3, 4, 5, 6, 7]
   expect tray is :empty
 }
 
-test "so does one that's added ahead of the others" {
+test "an item that doesn't fit ahead of the others makes a batch" {
   var tray: Tray<Int> = :empty
   for item in reverse 1..batch_size { expect tray.add_first(Frozen.of(item)) is none }
   full = tray

@@ -132,7 +132,7 @@ test "a fold and the conversions take linear time" {
   expect work_of(() => { _ = queue.to_list() }).steps <= 100 + 20 * size
 }
 
-test "so does a fold of items that were pushed at the front" {
+test "a fold of items that were pushed at the front takes linear time" {
   size = each(7, 263, 150_000)
   var queue = Queue<Int>.new()
   for _ in 0..size { queue = queue.push_front(1) }
@@ -199,7 +199,7 @@ test "a register does little work on a new fingerprint, however large it or the 
   expect total.steps <= 600 * versions and total.bytes <= 1024 * versions
 }
 
-test "it takes linear time on any other version" {
+test "a register takes linear time on a version that's plain, known or scored another way" {
   size = each(0, 263, 100_000)
   own = ScoredQueue.of(List.filled(size, 1), times(_, 3))
   other = ScoredQueue.of(List.filled(size, 1), times(_, 2))
@@ -249,7 +249,7 @@ test "a version that holds a NaN gets a new id 40,000 times, and no slower" {
 data Entry { items: [Digit?; 2], is_short: Bool, times: u8 }
 type Digit = Int where 0 <= it <= 5
 
-test "what can't be found is new and quick, and hides nothing that can" (entries: List<Entry>) {
+test "a version with a NaN is new and quick, and hides no other" (entries: List<Entry>) {
   var search = FloatSearch { is_scored: each(false, true) }, model = List<List<F64>>()
 
   // The limit is on the average, since a register's lists grow by doubling.
