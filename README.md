@@ -134,7 +134,7 @@ fn main() {
 }
 ```
 
-A push past 2^56 items, which no machine has room for, would stop the program as out of memory, as a full List does. Your release lists that as the opt-out `prelude.out_of_memory`. If your package.stet says `nobody may use other opt-outs`, add `only deps/local.rtqueue may use prelude.out_of_memory`. test/no_panic.sh releases this example, with and without those lines.
+A push past 2^56 items, which no machine has room for, would stop the program as out of memory, as a full List does. Your release lists that as the opt-out `prelude.out_of_memory`. If your package.stet says `nobody may use other opt-outs`, add `only deps/local.rtqueue may use prelude.out_of_memory`. test/pushes_release_under_no_panic.sh releases this example, with and without those lines.
 
 ## How it works
 It follows Hood and Melville, but rotates chunks of 256 items instead of single ones. A push puts its item in the version itself, until eight make a batch, and 32 batches make a chunk. At the other end, the oldest chunk gives the version a batch at a time to pop from. So in a long queue, only one call in 256 goes any further. rtqueue.stet has a diagram.
@@ -202,18 +202,18 @@ fn with_note(notes: Queue<Note>, take note: Note) -> Queue<Note> {
 }
 ```
 
-test/importer.sh does that in a separate program, for `push`, `push_front`, `pop`, `to_list` and `fold`, and for a ScoredQueue's items and a register's count. You can't do it for fingerprints, or for which versions share an id, because those claims use terms that only this package can name.
+test/importer_proves_own_claims.sh does that in a separate program, for `push`, `push_front`, `pop`, `to_list` and `fold`, and for a ScoredQueue's items and a register's count. You can't do it for fingerprints, or for which versions share an id, because those claims use terms that only this package can name.
 
 ## What's only tested
 - **That a push, pop or peek does a bounded amount of work.** work.tests counts the steps, including every loop's passes, and the bytes allocated by each call on every version as a queue fills, turns over and drains. The costs that each call can have must be exactly the same with 260,000 items as with 8,000, and after 65,000 pushes at the front as after 8,000. Every call has to stay under a fixed limit, in random mixes too. Freeing isn't counted, and work that only began in a longer queue wouldn't be noticed.
-- **That no version holds an item that it has popped.** memory.tests checks that dropping each popped item frees it, in random mixes of calls and at every stage of a rotation. test/snapshots.sh runs loops whose items hold snapshots for ten million rounds, with both kinds of queue, in under 50 MB.
+- **That no version holds an item that it has popped.** memory.tests checks that dropping each popped item frees it, in random mixes of calls and at every stage of a rotation. test/snapshots_keep_memory_steady.sh runs loops whose items hold snapshots for ten million rounds, with both kinds of queue, in under 50 MB.
 - **That memory is freed steadily.** As queues of up to 20,000 items turn over and drain, or get as many again at the front, memory.tests checks that no push and pop free more than four chunks, and that a queue holds at most twice what its items need, plus two chunks.
-- **That `fold`, `of` and `to_list` take linear time.** work.tests limits their steps for each item. test/large.stet also reuses, folds and frees queues of millions of items, on several cores.
+- **That `fold`, `of` and `to_list` take linear time.** work.tests limits their steps for each item. test/millions_of_items.stet also reuses, folds and frees queues of millions of items, on several cores.
 - **That a program which never pushes at the front gets the same fingerprints as before.** fingerprint.tests has some fixed values.
 - **That a queue prints as its list would.**
 - **That a job which is queued as a `Frozen` can be put back.**
 - **That different scores rarely share a fingerprint.** fingerprint.tests tries extreme scores, reorderings, runs of zeros and a pattern that defeats simpler hashes.
-- **The times of comparing, printing, scored queues and registers.** work.tests counts their steps, including for 40,000 entries of a version that holds a NaN, and test/large.stet runs them on millions of items. memory.tests keeps 16,369 versions of about 5,000 items in under 50 MB.
+- **The times of comparing, printing, scored queues and registers.** work.tests counts their steps, including for 40,000 entries of a version that holds a NaN, and test/millions_of_items.stet runs them on millions of items. memory.tests keeps 16,369 versions of about 5,000 items in under 50 MB.
 - **That a change to one version leaves the others alone.** Stet's values guarantee it, and the proofs take that for granted. The tests compare versions with lists after their descendants have been made: every sequence of up to 13 pushes and pops, or 6 with pushes at the front, shorter ones where a chunk fills and the front runs out, and random trees that span many chunks.
-- **That a program is released whatever it queues.** With no claims, it proves none of the queue's (test/release.sh). With a claim that has nothing to do with a queue, it needs no proof that compares its items (test/counts.sh). slow/functions.sh releases such a program that queues functions. The gate only runs that on a copy with fewer claims, so run it yourself after changing one. Items may also hold queues of their own type: test/nested.sh makes five fresh releases of such a program under `must not panic`, and test/nested_indirectly.sh tries other shapes. Both fail if Stet leaves any work undone, even when the release passes.
+- **That a program is released whatever it queues.** With no claims, it proves none of the queue's (test/release_needs_no_claims.sh). With a claim that has nothing to do with a queue, it needs no proof that compares its items (test/required_proofs_only_count.sh). slow/queued_functions_release.sh releases such a program that queues functions. The gate only runs that on a copy with fewer claims, so run it yourself after changing one. Items may also hold queues of their own type: test/nested_queues_release.sh makes five fresh releases of such a program under `must not panic`, and test/indirectly_nested_queues_release.sh tries other shapes. Both fail if Stet leaves any work undone, even when the release passes.
 - **A fold whose closure edits a variable or uses a port.** It runs the same code as any other fold.

@@ -135,7 +135,7 @@ pub fn comparisons(
 }
 
 // On `equals` itself, these would be circular for items that hold queues of their own type, and
-// would stop an importer's other proofs (test/importer.sh).
+// would stop an importer's other proofs (test/importer_proves_own_claims.sh).
 fn compare<T: Owned + Equal>(left: ScoredQueue<T>, right: ScoredQueue<T>) -> Bool {
   claim result == lists_match(left.items(), right.items())
   claim result == (left.to_plain() == right.to_plain())

@@ -22,7 +22,7 @@ pub type Register<T: Owned + Equal> = register.Register<T>
 // A program with any claim proves the types' claims and each `proved require` again, for its own
 // items. The prover can't compare lists of some items, such as functions. So in every module that
 // holds items, those only count, and a function claims its count apart from its items.
-// test/counts.sh checks it.
+// test/required_proofs_only_count.sh checks it.
 pub type Queue<T: Owned> { parts: Parts<T>, pub readonly size: Size }
   claim @size == @parts.count()
   claim @parts.is_settled()
@@ -153,7 +153,8 @@ pub fn Queue.to_list<T: Owned + Copy>(self) -> List<T> {
 // Equal versions may be at different stages of a rotation, so their parts can't be compared.
 //
 // Nothing that this calls may have a `proved require`, and that includes all of a fold. If items
-// hold queues of their own type, its proof and this function wait for each other (test/nested.sh).
+// hold queues of their own type, its proof and this function wait for each other
+// (test/nested_queues_release.sh).
 Queue<T: Owned + Equal> is Equal {
   fn equals(self, other: Self) -> Bool { @size == other.size and @in_order() == other.in_order() }
 }

@@ -1,13 +1,6 @@
 #!/bin/sh
 # Releases README.md's push at the front under `must not panic`, with each kind of queue.
-set -eu
-
-package=$PWD
-program=$(mktemp -d)
-trap 'rm -rf "$program"' EXIT
-stet new "$program/sequencer" tool empty
-cd "$program/sequencer"
-stet add "$package" local/rtqueue
+. test/support/program.sh
 
 cat > src/main.stet <<'END'
 must not panic

@@ -1,13 +1,6 @@
 #!/bin/sh
 # Releases README.md's search under `must not panic`, which scored queues and registers allow too.
-set -eu
-
-package=$PWD
-program=$(mktemp -d)
-trap 'rm -rf "$program"' EXIT
-stet new "$program/search" tool empty
-cd "$program/search"
-stet add "$package" local/rtqueue
+. test/support/program.sh
 
 cat > src/main.stet <<'END'
 must not panic

@@ -1,14 +1,7 @@
 #!/bin/sh
 # Runs sequencers whose items hold snapshots of their own queue. If a version kept a popped item,
 # each snapshot could keep the one before it, and these would take gigabytes.
-set -eu
-
-package=$PWD
-program=$(mktemp -d)
-trap 'rm -rf "$program"' EXIT
-stet new "$program/sequencer" tool empty
-cd "$program/sequencer"
-stet add "$package" local/rtqueue
+. test/support/program.sh
 
 # Its arguments are a kind of queue, and how to make one of `notes`.
 check_kind() {

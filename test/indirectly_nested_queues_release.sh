@@ -1,13 +1,6 @@
 #!/bin/sh
-# This is test/nested.sh for items that reach their own type through a list, or a scored queue.
-set -eu
-
-package=$PWD
-program=$(mktemp -d)
-trap 'rm -rf "$program"' EXIT
-stet new "$program/player" tool empty
-cd "$program/player"
-stet add "$package" local/rtqueue
+# Releases a program whose items reach their own type through a queue of lists, or a scored queue.
+. test/support/program.sh
 
 cat > src/main.stet <<'END'
 must not panic
@@ -28,7 +21,6 @@ fn main() {
 }
 END
 
-stet release --fresh > release.txt 2>&1 || { cat release.txt; exit 1; }
-if grep 'left undone' release.txt; then exit 1; fi
+leaves_no_work_undone release
 test "$(out/main)" = "true 1 false
 true 1"

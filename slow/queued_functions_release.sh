@@ -2,14 +2,7 @@
 # Releases a program that queues stored functions, and has a claim that never sees a queue. Run it
 # from the package's folder. The first run takes minutes, while Stet tries claims that it can't
 # prove for functions, and doesn't need.
-set -eu
-
-package=$PWD
-program=$(mktemp -d)
-trap 'rm -rf "$program"' EXIT
-stet new "$program/simulator" tool empty
-cd "$program/simulator"
-stet add "$package" local/rtqueue
+. test/support/program.sh
 
 cat > src/main.stet <<'END'
 import local/rtqueue { Queue, Register, ScoredQueue }

@@ -1,13 +1,6 @@
 #!/bin/sh
 # Releases a program that queues items which the prover finds hard, and has no claims of its own.
-set -eu
-
-package=$PWD
-program=$(mktemp -d)
-trap 'rm -rf "$program"' EXIT
-stet new "$program/player" tool empty
-cd "$program/player"
-stet add "$package" local/rtqueue
+. test/support/program.sh
 
 cat > src/main.stet <<'END'
 must only panic explicitly

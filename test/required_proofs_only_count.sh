@@ -7,12 +7,14 @@ set -eu
 package=$PWD
 copy=$(mktemp -d)
 trap 'rm -rf "$copy"' EXIT
-mkdir "$copy/rtqueue"
+mkdir -p "$copy/rtqueue/test/support"
 cp ./*.stet "$copy/rtqueue"
+cp test/support/program.sh "$copy/rtqueue/test/support"
 cd "$copy/rtqueue"
 
 # Each `identical(…)` becomes `true`. The other modules only compare whole chunks.
 perl -0pi -e 's/identical(\((?:[^()]++|(?1))*\))/true/g' \
-  rtqueue.stet parts.stet chunk_queue.stet chunk.stet tray.stet folding.stet scored.stet register.stet id_index.stet
+  rtqueue.stet parts.stet chunk_queue.stet chunk.stet tray.stet folding.stet \
+  scored.stet register.stet id_index.stet
 
-"$package/slow/functions.sh"
+"$package/slow/queued_functions_release.sh"

@@ -1,14 +1,7 @@
 #!/bin/sh
 # Adds the package to a new program, and proves the queue's claims for that program's own item types,
 # as README.md tells importers to.
-set -eu
-
-package=$PWD
-program=$(mktemp -d)
-trap 'rm -rf "$program"' EXIT
-stet new "$program/player" tool empty
-cd "$program/player"
-stet add "$package" local/rtqueue
+. test/support/program.sh
 
 cat > src/main.stet <<'END'
 must only panic explicitly
@@ -106,9 +99,7 @@ fn main() {
 }
 END
 
-# test/nested.sh explains the note.
-stet prove --fresh > prove.txt 2>&1 || { cat prove.txt; exit 1; }
-if grep 'left undone' prove.txt; then exit 1; fi
+leaves_no_work_undone prove
 test "$(stet run)" = "[group([note(60)])] false (0, true)
 2 2
 [group([note(60)])] 1
