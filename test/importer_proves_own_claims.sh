@@ -10,12 +10,6 @@ import local/rtqueue { Queue, Register, ScoredQueue }
 
 data Note { pitch: F64, tags: Map<Text, Int> = Map() }
 
-fn with_note(notes: Queue<Note>, take note: Note) -> Queue<Note> {
-  claim identical(result.items(), notes.items() + [old note])
-
-  notes.push(note)
-}
-
 fn with_first(notes: Queue<Note>, take note: Note) -> Queue<Note> {
   claim identical(result.items(), [old note] + notes.items())
 
@@ -98,6 +92,9 @@ fn main() {
   for _ in 0..2 { Console.print("{is_repeat(edit seen, scored)}") }
 }
 END
+
+# This adds `with_note`.
+readme_block stet "Proving it for your own type" >> src/main.stet
 
 leaves_no_work_undone prove
 test "$(stet run)" = "[group([note(60)])] false (0, true)

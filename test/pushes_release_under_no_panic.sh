@@ -1,25 +1,25 @@
 #!/bin/sh
-# Releases README.md's program that pushes under `must not panic`, and never checks a queue's size.
+# Releases programs that push under `must not panic`, and never check a queue's size.
 . test/support/program.sh
 
 cat > src/main.stet <<'END'
 must not panic
 
-import local/rtqueue { Queue }
+import local/rtqueue { ScoredQueue }
 
-fn main() {
-  var notes = Queue<Int>.new()
-  for note in 0..10 { notes = notes.push(note) }
-  Console.print("{notes.size} notes, from {notes.peek() else -1}")  // 10 notes, from 0
-}
+fn score(length: Int) -> Int { length }
+
+fn main() { Console.print("{ScoredQueue.of([1], score).push_front(0)}") }
 END
 
 stet release
-test "$(out/main)" = "10 notes, from 0"
+test "$(out/main)" = "[0, 1]"
 
 # A program that bans opt-outs needs just the line that README.md gives.
-sed -i '/^limits /a\
-  only deps/local.rtqueue may use prelude.out_of_memory\
-  nobody may use other opt-outs' package.stet
+opt_out=$(grep -o 'only deps/[^`]*' "$package/README.md")
+readme_block stet "Releasing your program" > src/main.stet
+sed -i "/^limits /a\\
+  $opt_out\\
+  nobody may use other opt-outs" package.stet
 grep 'other opt-outs' package.stet
 stet release

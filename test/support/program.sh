@@ -16,3 +16,14 @@ leaves_no_work_undone() {
   stet "$1" --fresh > report.txt 2>&1 || { cat report.txt; exit 1; }
   if grep 'left undone' report.txt; then exit 1; fi
 }
+
+# Prints the first block of this kind, `stet` or `text`, that follows this heading in README.md.
+readme_block() {
+  awk -v kind="$1" -v heading="$2" '
+    /^#/ && !is_inside { title = $0; sub(/^#+ /, "", title) }
+    is_inside && /^```/ { exit }
+    is_inside { print }
+    title == heading && $0 == "```" kind { is_inside = 1 }
+    END { exit !is_inside }
+  ' "$package/README.md"
+}
