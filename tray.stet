@@ -58,7 +58,6 @@ internal spec fn batch_items<T: Owned>(batch: Batch<T>) -> [T] {
   claim result.size == batch_size
   claim every at in 0..batch_size { identical(result[at], batch[at].value) }
 
-  // With `map`, an importer's proofs fail for some item types (test/importer_proves_own_claims.sh).
   [a, b, c, d, e, f, g, h] = batch
   [a.value, b.value, c.value, d.value, e.value, f.value, g.value, h.value]
 }
