@@ -76,6 +76,8 @@ proof fn fold_reaches_batch<T: Owned, A, E>(
 
   batches_split(batches, at)
   fold_of_joined(batched_items(batches[at + 1..]), batch_items(batches[at]), start, combine)
+
+  // This gives the second claim, which carries a failure through to the end.
   fold_of_joined(batched_items(batches[at..]), batched_items(batches[..at]), start, combine)
 }
 
