@@ -180,6 +180,9 @@ internal fn Queue.in_order(self) -> List<read T> {
   @fold(borrows, with_borrow<T>)
 }
 
+// These are named so that a lemma and a fold can refer to the same one. There are two because
+// copying from `in_order` would double the work of `to_list` on a long queue.
+
 inline fn with_copy<T: Owned + Copy>(take list: List<T>, item: T) -> List<T> {
   list.push(item)
   list
